@@ -1,0 +1,3 @@
+# workpools
+
+A simulated kernel work queue, as a Stet package. SPEC.md says what it's for.
