@@ -1,3 +1,124 @@
-// A kernel work queue, with simulated workers and a simulated clock.
+// A kernel work queue, with simulated workers, one simulated CPU and a simulated clock.
+//
+// Drivers submit items to queues, and all the queues of a Pool share its workers. The pool adds a
+// worker only when the running one blocks, and retires those that stay idle. Nothing runs until the
+// caller lets time pass.
 
 pub module
+
+part core/scheduler
+
+import ./core/lines { Line, Links, Member }
+import ./core/workers { Workers }
+
+pub type Span = Duration where it >= 0s
+
+// Computing needs the CPU. Sleeping gives up the CPU, but keeps the worker.
+pub type Step = compute(Span) | sleep(Span)
+
+pub type Worker = workers.Worker
+
+// Items and queues are small handles. Use each only with the pool that it came from.
+pub type Item { index: Member }
+pub type Queue { index: u32 }
+
+Item is Equal
+Queue is Equal
+
+pub data Run { item: Item, queue: Queue, worker: Worker }
+
+// A run has the CPU from when it's `started` or `resumed` until it has `slept` or `finished`, or
+// until another is `resumed`.
+pub type Event =
+  | started(Run)
+  | slept(Run)
+  | resumed(Run)
+  | finished(Run)
+  | worker_added(Worker)
+  | worker_retired(Worker)
+
+// `time` is in microseconds. An item can be pending and running at once, so it has two sets of
+// links: one for `ready`, and one for `awake` and `asleep`. `asleep` is ordered by waking time, and
+// the other lines by submission number.
+pub type Pool {
+  items: List<ItemState> = [],
+  queue_count: u32 = 0,
+  workers: Workers,
+  time: Int = 0,
+  cpu: Cpu = :free,
+  submission_count: Int = 0,
+  pending_links: Links = Links.new(),
+  ready: Line = Line.new(),
+  running_links: Links = Links.new(),
+  awake: Line = Line.new(),
+  asleep: Line = Line.new(),
+}
+
+type ItemState { steps: List<Step>, pending: Pending? = none, running: Running? = none }
+
+type Submission { number: Int, queue: Queue }
+
+type Pending { submission: Submission, place: Place }
+
+// A parked run is in no line. Its turn came while its item was still running.
+type Place = ready | parked
+
+type Running { submission: Submission, worker: Worker, next_step: Size = 0, compute_left: Int = 0 }
+
+// A pool starts with one worker. Any but the last retires once it has been idle for `idle_timeout`.
+pub fn Pool.new(idle_timeout: Span = 5m) -> Pool {
+  Pool { workers: Workers.new(idle_timeout.micros()) }
+}
+
+pub fn Pool.add_queue(edit self) -> Queue {
+  @queue_count += 1
+  Queue { index: @queue_count - 1 }
+}
+
+// Adds an item that takes these steps each time it runs. This allocates all that `submit` will
+// need.
+pub fn Pool.add_item(edit self, take steps: List<Step>) -> Item {
+  @pending_links.add_member()
+  @running_links.add_member()
+  @items.push(ItemState { steps })
+  Item { index: u32(@items.size - 1) }
+}
+
+// Asks for one run of an item. Returns false if it was already pending, since that run will do. An
+// item stops being pending when it starts, so one that's running gets another run afterward.
+pub fn Pool.submit(edit self, item: Item, queue: Queue) -> ignorable Bool {
+  claim never allocates
+
+  if @is_pending(item) { return false }
+  @submission_count += 1
+  @make_ready(item.index, Submission { number: @submission_count, queue })
+  true
+}
+
+// Runs until something happens, and returns it. If nothing will by the time `until`, it moves the
+// clock on to that time and returns none. With no `until`, it returns none once nothing ever will.
+pub fn Pool.next_event(edit self, until: Duration? = none) -> Event? {
+  loop {
+    if @act() is some(event) { return event }
+    if not @pass_time(until) { return none }
+  }
+}
+
+// Lets some time pass.
+pub fn Pool.advance(edit self, span: Span) {
+  until = @now() + span
+  while @next_event(until) is not none {}
+}
+
+// The simulated time since the pool was made.
+pub fn Pool.now(self) -> Duration { @time * 1us }
+
+// Whether an item has a run that's yet to start.
+pub fn Pool.is_pending(self, item: Item) -> Bool { @items[item.index].pending is not none }
+
+// Whether an item has a run that has started and not finished, even if it's asleep.
+pub fn Pool.is_running(self, item: Item) -> Bool { @items[item.index].running is not none }
+
+pub fn Pool.worker_count(self) -> Size { @workers.count }
+
+pub fn Pool.idle_worker_count(self) -> Size { @workers.idle_count() }

@@ -1,0 +1,141 @@
+// Decides who gets the CPU and the workers.
+//
+// The CPU goes to the earliest submission that can use it. That's what keeps later work from
+// holding up a flush.
+
+part of workpools
+
+// The longest Duration, in microseconds. What's due after this never happens.
+const end_of_time = 1 << 60
+
+// Nobody holds the CPU if it's `free` or `blocked`. It's `blocked` if its last holder went to
+// sleep.
+type Cpu = held(Member) | free | blocked
+
+// Does the next thing that's due at the present time, if there is one.
+fn Pool.act(edit self) -> Event? {
+  if @cpu is :held(holder) and @take_steps(holder) is some(event) { return event }
+  @wake_sleepers()
+  if @start_or_grow() is some(event) { return event }
+  if @resume() is some(event) { return event }
+
+  // This comes last, so that a worker doesn't retire at the moment when it's needed.
+  :worker_retired(try @workers.retire(@time))
+}
+
+// Moves the clock on to when something is next due, or else to `until`, and says whether something
+// is.
+fn Pool.pass_time(edit self, until: Duration?) -> Bool {
+  var due = @workers.next_retirement() else Int.max_value()
+  if @asleep.first() is some(sleeper) { due = min(due, @running_links.key(sleeper)) }
+  if @cpu is :held(holder) { due = min(due, @time + @running(holder).compute_left) }
+
+  is_reached = due <= (until?.micros() else end_of_time)
+  stop = if is_reached { due } else { until?.micros() else @time }
+  if stop > @time {
+    if @cpu is :held(holder) { @running(holder).compute_left -= stop - @time }
+    @time = stop
+  }
+
+  is_reached
+}
+
+// Takes the CPU's holder through its steps, until it has to compute, sleeps or finishes.
+fn Pool.take_steps(edit self, holder: Member) -> Event? {
+  while @running(holder).compute_left == 0 {
+    step =
+      @items[holder].steps.get(@running(holder).next_step) else return :finished(@finish(holder))
+    @running(holder).next_step += 1
+    match step {
+      :compute(span) => @running(holder).compute_left = span.micros()
+      :sleep(span) => {
+        @running_links.join(edit @asleep, holder, @time + span.micros())
+        @cpu = :blocked
+        return :slept(@run_of(holder))
+      }
+    }
+  }
+
+  none
+}
+
+fn Pool.finish(edit self, index: Member) -> Run {
+  run = @run_of(index)
+  @items[index].running = none
+  @cpu = :free
+  @workers.release(run.worker, @time)
+  if @items[index].pending is some(pending) and pending.place == :parked {
+    @make_ready(index, pending.submission)
+  }
+
+  run
+}
+
+fn Pool.wake_sleepers(edit self) {
+  while @asleep.first() is some(sleeper) and @running_links.key(sleeper) <= @time {
+    @running_links.leave(edit @asleep, sleeper)
+    @make_awake(sleeper)
+  }
+}
+
+// If a run that's ready should have the CPU next, starts it, or adds the worker that it needs.
+fn Pool.start_or_grow(edit self) -> Event? {
+  if @cpu is :held(_) { return none }
+  index = try first_startable(edit @ready, edit @pending_links, edit @items)
+  if @awake.first() is some(rival) and @running_links.key(rival) < @pending_links.key(index) {
+    return none
+  }
+
+  if @workers.idle_count() > 0 { return :started(@start(index, @workers.take_idle())) }
+  :worker_added(@workers.add(@time))
+}
+
+// Returns the first item in a line that isn't still running, and parks those ahead of it.
+fn first_startable(edit line: Line, edit links: Links, edit items: [ItemState]) -> Member? {
+  loop {
+    index = try line.first()
+    if items[index].running is none { return index }
+    links.leave(edit line, index)
+    edit pending = items[index].pending else panic("only a pending item is in line")
+    pending.place = :parked
+  }
+}
+
+fn Pool.start(edit self, index: Member, worker: Worker) -> Run {
+  pending = @items[index].pending.take() else panic("only a pending item is in line")
+  @pending_links.leave(edit @ready, index)
+  @items[index].running = Running { submission: pending.submission, worker }
+  @cpu = :held(index)
+  @run_of(index)
+}
+
+// Gives the CPU to the earliest run that's awake, unless an earlier one holds it.
+fn Pool.resume(edit self) -> Event? {
+  index = try @awake.first()
+  if @cpu is :held(holder) {
+    if @running(holder).submission.number < @running_links.key(index) { return none }
+    @make_awake(holder)
+  }
+
+  @running_links.leave(edit @awake, index)
+  @cpu = :held(index)
+  :resumed(@run_of(index))
+}
+
+fn Pool.make_ready(edit self, index: Member, submission: Submission) {
+  @items[index].pending = Pending { submission, place: :ready }
+  @pending_links.join(edit @ready, index, submission.number)
+}
+
+fn Pool.make_awake(edit self, index: Member) {
+  @running_links.join(edit @awake, index, @running(index).submission.number)
+}
+
+fn Pool.running(self, index: Member) -> edit Running {
+  @items[index].running else panic("only a running item has the CPU or waits for it")
+}
+
+fn Pool.run_of(self, index: Member) -> Run {
+  running = @running(index)
+  Run { item: Item { index }, queue: running.submission.queue, worker: running.worker }
+}
