@@ -16,6 +16,11 @@ pub type Span = Duration where it >= 0s
 // Computing needs the CPU. Sleeping gives up the CPU, but keeps the worker.
 pub type Step = compute(Span) | sleep(Span)
 
+pub type Limit = Int where it >= 1
+
+// How many of a queue's runs may be in progress at once: one, any number, or up to a limit.
+pub type Concurrency = ordered | concurrent | up_to(Limit)
+
 pub type Worker = workers.Worker
 
 // Items and queues are small handles. Use each only with the pool that it came from.
@@ -38,11 +43,11 @@ pub type Event =
   | worker_retired(Worker)
 
 // `time` is in microseconds. An item can be pending and running at once, so it has two sets of
-// links: one for `ready`, and one for `awake` and `asleep`. `asleep` is ordered by waking time, and
-// the other lines by submission number.
+// links: one for `ready` and the backlogs, and one for `awake` and `asleep`. `asleep` is ordered by
+// waking time, and the other lines by submission number.
 pub type Pool {
   items: List<ItemState> = [],
-  queue_count: u32 = 0,
+  queues: List<QueueState> = [],
   workers: Workers,
   time: Int = 0,
   cpu: Cpu = :free,
@@ -54,14 +59,18 @@ pub type Pool {
   asleep: Line = Line.new(),
 }
 
+// Each of a queue's runs needs one of its slots, from when it leaves the backlog until it finishes.
+type QueueState { free_slots: Int, backlog: Line = Line.new() }
+
 type ItemState { steps: List<Step>, pending: Pending? = none, running: Running? = none }
 
 type Submission { number: Int, queue: Queue }
 
 type Pending { submission: Submission, place: Place }
 
-// A parked run is in no line. Its turn came while its item was still running.
-type Place = ready | parked
+// A parked run is in no line. Its turn came while its item was still running. It keeps its slot, so
+// that nothing passes it in an ordered queue.
+type Place = backlog | ready | parked
 
 type Running { submission: Submission, worker: Worker, next_step: Size = 0, compute_left: Int = 0 }
 
@@ -70,9 +79,15 @@ pub fn Pool.new(idle_timeout: Span = 5m) -> Pool {
   Pool { workers: Workers.new(idle_timeout.micros()) }
 }
 
-pub fn Pool.add_queue(edit self) -> Queue {
-  @queue_count += 1
-  Queue { index: @queue_count - 1 }
+pub fn Pool.add_queue(edit self, concurrency: Concurrency) -> Queue {
+  free_slots = match concurrency {
+    :ordered => 1
+    :concurrent => Int.max_value()
+    :up_to(limit) => limit
+  }
+
+  @queues.push(QueueState { free_slots })
+  Queue { index: u32(@queues.size - 1) }
 }
 
 // Adds an item that takes these steps each time it runs. This allocates all that `submit` will
@@ -91,7 +106,7 @@ pub fn Pool.submit(edit self, item: Item, queue: Queue) -> ignorable Bool {
 
   if @is_pending(item) { return false }
   @submission_count += 1
-  @make_ready(item.index, Submission { number: @submission_count, queue })
+  @enqueue(item.index, Submission { number: @submission_count, queue })
   true
 }
 

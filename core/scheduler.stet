@@ -64,6 +64,7 @@ fn Pool.finish(edit self, index: Member) -> Run {
   @items[index].running = none
   @cpu = :free
   @workers.release(run.worker, @time)
+  @release_slot(run.queue)
   if @items[index].pending is some(pending) and pending.place == :parked {
     @make_ready(index, pending.submission)
   }
@@ -120,6 +121,29 @@ fn Pool.resume(edit self) -> Event? {
   @running_links.leave(edit @awake, index)
   @cpu = :held(index)
   :resumed(@run_of(index))
+}
+
+fn Pool.enqueue(edit self, index: Member, submission: Submission) {
+  edit queue = @queues[submission.queue.index]
+  if queue.free_slots > 0 {
+    queue.free_slots -= 1
+    @make_ready(index, submission)
+  } else {
+    @pending_links.join(edit queue.backlog, index, submission.number)
+    @items[index].pending = Pending { submission, place: :backlog }
+  }
+}
+
+// Hands a slot straight to the first run in the backlog, so no slot is free while a run waits.
+fn Pool.release_slot(edit self, queue: Queue) {
+  edit state = @queues[queue.index]
+  if state.backlog.first() is some(index) {
+    @pending_links.leave(edit state.backlog, index)
+    pending = @items[index].pending else panic("only a pending item is in line")
+    @make_ready(index, pending.submission)
+  } else {
+    state.free_slots += 1
+  }
 }
 
 fn Pool.make_ready(edit self, index: Member, submission: Submission) {

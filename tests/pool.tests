@@ -3,7 +3,7 @@ import ./helpers { outline, story }
 
 test "items that only compute share one worker" {
   var pool = Pool.new()
-  queue = pool.add_queue()
+  queue = pool.add_queue(:concurrent)
   items = [pool.add_item([:compute(2ms), :compute(1ms)]), pool.add_item([])]
   for item in items { pool.submit(item, queue) }
   expect story(edit pool, items)
@@ -12,7 +12,7 @@ test "items that only compute share one worker" {
 
 test "a worker is added when the running one blocks, and one retires when it has idled" {
   var pool = Pool.new(idle_timeout: 100ms)
-  queue = pool.add_queue()
+  queue = pool.add_queue(:concurrent)
   items = [pool.add_item([:compute(1ms), :sleep(9ms)]), pool.add_item([:compute(2ms)])]
   for item in items { pool.submit(item, queue) }
   expect story(edit pool, items) == [
@@ -31,7 +31,7 @@ test "a worker is added when the running one blocks, and one retires when it has
 
 test "a worker that wakes takes the CPU from a later submission, but not from an earlier one" {
   var pool = Pool.new()
-  queue = pool.add_queue()
+  queue = pool.add_queue(:concurrent)
   items = [
     pool.add_item([:sleep(2ms), :compute(5ms)]),
     pool.add_item([:sleep(3ms)]),
@@ -47,7 +47,7 @@ test "a worker that wakes takes the CPU from a later submission, but not from an
 
 test "submitting a pending item adds no second run" {
   var pool = Pool.new()
-  queue = pool.add_queue()
+  queue = pool.add_queue(:concurrent)
   item = pool.add_item([:compute(1ms)])
   expect pool.submit(item, queue) and not pool.submit(item, queue)
   expect outline(edit pool, [item]) == ["0 a starts on 1", "1 a finishes"]
@@ -55,7 +55,7 @@ test "submitting a pending item adds no second run" {
 
 test "an item that's submitted as it runs waits for itself, on any queue, and others pass it" {
   var pool = Pool.new()
-  queues = [pool.add_queue(), pool.add_queue()]
+  queues = [pool.add_queue(:concurrent), pool.add_queue(:concurrent)]
   items = [pool.add_item([:sleep(10ms)]), pool.add_item([:compute(1ms)])]
   pool.submit(items[0], queues[0])
   pool.advance(2ms)
