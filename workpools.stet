@@ -8,6 +8,7 @@ pub module
 
 part core/scheduler
 
+import ./core/generations { Generation, Generations }
 import ./core/lines { Line, Links, Member }
 import ./core/workers { Workers }
 
@@ -42,6 +43,29 @@ pub type Event =
   | worker_added(Worker)
   | worker_retired(Worker)
 
+// Something to wait for. It stays done once it's done, and any number can be outstanding.
+pub type Ticket { goal: Goal }
+
+type Goal = drained(Queue, Generation)
+
+// Why a submission wasn't accepted. A flush doesn't wait for one that was refused.
+pub type Refusal = pending_elsewhere(Queue)
+
+Refusal is Shown {
+  fn text(self) -> Text {
+    match self {
+      :pending_elsewhere(_) => "the item is pending on another queue"
+    }
+  }
+}
+
+// The clock ends after about 36,000 years.
+pub data OutOfTime {}
+
+OutOfTime is Shown {
+  fn text(self) -> Text { "the work wouldn't finish before the simulated clock ends" }
+}
+
 // `time` is in microseconds. An item can be pending and running at once, so it has two sets of
 // links: one for `ready` and the backlogs, and one for `awake` and `asleep`. `asleep` is ordered by
 // waking time, and the other lines by submission number.
@@ -60,11 +84,15 @@ pub type Pool {
 }
 
 // Each of a queue's runs needs one of its slots, from when it leaves the backlog until it finishes.
-type QueueState { free_slots: Int, backlog: Line = Line.new() }
+type QueueState {
+  free_slots: Int,
+  backlog: Line = Line.new(),
+  generations: Generations = Generations.new(),
+}
 
 type ItemState { steps: List<Step>, pending: Pending? = none, running: Running? = none }
 
-type Submission { number: Int, queue: Queue }
+type Submission { number: Int, queue: Queue, generation: Generation }
 
 type Pending { submission: Submission, place: Place }
 
@@ -101,13 +129,36 @@ pub fn Pool.add_item(edit self, take steps: List<Step>) -> Item {
 
 // Asks for one run of an item. Returns false if it was already pending, since that run will do. An
 // item stops being pending when it starts, so one that's running gets another run afterward.
-pub fn Pool.submit(edit self, item: Item, queue: Queue) -> ignorable Bool {
+pub fn Pool.submit(edit self, item: Item, queue: Queue) -> ignorable Bool fails Refusal {
   claim never allocates
 
-  if @is_pending(item) { return false }
+  if @items[item.index].pending is some(pending) {
+    if pending.submission.queue == queue { return false }
+    fail :pending_elsewhere(pending.submission.queue)
+  }
+
+  generation = @queues[queue.index].generations.enter()
   @submission_count += 1
-  @enqueue(item.index, Submission { number: @submission_count, queue })
+  @enqueue(item.index, Submission { number: @submission_count, queue, generation })
   true
+}
+
+// Returns a ticket that's done once every run submitted to the queue so far has finished.
+pub fn Pool.flush(edit self, queue: Queue) -> Ticket {
+  Ticket { goal: :drained(queue, @queues[queue.index].generations.close()) }
+}
+
+pub fn Pool.is_done(self, ticket: Ticket) -> Bool {
+  match ticket.goal {
+    :drained(queue, boundary) => @queues[queue.index].generations.has_drained(boundary)
+  }
+}
+
+// Runs until a ticket is done, and stops right there.
+pub fn Pool.wait(edit self, ticket: Ticket) fails OutOfTime {
+  while not @is_done(ticket) {
+    if @next_event() is none { fail OutOfTime {} }
+  }
 }
 
 // Runs until something happens, and returns it. If nothing will by the time `until`, it moves the

@@ -61,6 +61,7 @@ fn Pool.take_steps(edit self, holder: Member) -> Event? {
 
 fn Pool.finish(edit self, index: Member) -> Run {
   run = @run_of(index)
+  @queues[run.queue.index].generations.leave(@running(index).submission.generation)
   @items[index].running = none
   @cpu = :free
   @workers.release(run.worker, @time)
