@@ -11,6 +11,6 @@
 2. Submitting an item that's already pending adds no second run. Every other accepted submission runs exactly once, unless it's canceled.
 3. A flush waits for everything submitted before it, and for nothing submitted later.
 4. An ordered queue starts its items in exactly the order they were submitted, one at a time.
-5. Once a cancellation is done, the item is neither pending nor running, so a driver can free what it uses.
+5. At the moment when a cancellation is done, the item is neither pending nor running, so a driver can free what it uses.
 6. The pool adds a worker only when the running one has blocked, and urgent work gets done even if no worker can be added.
 7. Submitting allocates nothing.

@@ -46,15 +46,20 @@ pub type Event =
 // Something to wait for. It stays done once it's done, and any number can be outstanding.
 pub type Ticket { goal: Goal }
 
-type Goal = drained(Queue, Generation)
+// `stopped` has the number of the submission that the item was running.
+type Goal = drained(Queue, Generation) | stopped(Member, Int) | nothing
+
+// The ticket is done when the item has stopped running, which is at once if it wasn't.
+pub data Cancellation { was_pending: Bool, ticket: Ticket }
 
 // Why a submission wasn't accepted. A flush doesn't wait for one that was refused.
-pub type Refusal = pending_elsewhere(Queue)
+pub type Refusal = pending_elsewhere(Queue) | being_canceled
 
 Refusal is Shown {
   fn text(self) -> Text {
     match self {
       :pending_elsewhere(_) => "the item is pending on another queue"
+      :being_canceled => "the item is being canceled"
     }
   }
 }
@@ -100,7 +105,13 @@ type Pending { submission: Submission, place: Place }
 // that nothing passes it in an ordered queue.
 type Place = backlog | ready | parked
 
-type Running { submission: Submission, worker: Worker, next_step: Size = 0, compute_left: Int = 0 }
+type Running {
+  submission: Submission,
+  worker: Worker,
+  next_step: Size = 0,
+  compute_left: Int = 0,
+  is_canceled: Bool = false,
+}
 
 // A pool starts with one worker. Any but the last retires once it has been idle for `idle_timeout`.
 pub fn Pool.new(idle_timeout: Span = 5m) -> Pool {
@@ -137,6 +148,8 @@ pub fn Pool.submit(edit self, item: Item, queue: Queue) -> ignorable Bool fails 
     fail :pending_elsewhere(pending.submission.queue)
   }
 
+  if @items[item.index].running is some(running) and running.is_canceled { fail :being_canceled }
+
   generation = @queues[queue.index].generations.enter()
   @submission_count += 1
   @enqueue(item.index, Submission { number: @submission_count, queue, generation })
@@ -148,9 +161,28 @@ pub fn Pool.flush(edit self, queue: Queue) -> Ticket {
   Ticket { goal: :drained(queue, @queues[queue.index].generations.close()) }
 }
 
+// Drops an item's pending run. A run that has started is left to finish, and until it has, the item
+// can't be submitted, so it's idle at the moment when the ticket is done.
+pub fn Pool.cancel(edit self, item: Item) -> Cancellation {
+  claim never allocates
+
+  was_pending = @is_pending(item)
+  if was_pending { @withdraw(item.index) }
+  edit running = @items[item.index].running
+    else return Cancellation { was_pending, ticket: Ticket { goal: :nothing } }
+
+  running.is_canceled = true
+  Cancellation {
+    was_pending,
+    ticket: Ticket { goal: :stopped(item.index, running.submission.number) },
+  }
+}
+
 pub fn Pool.is_done(self, ticket: Ticket) -> Bool {
   match ticket.goal {
     :drained(queue, boundary) => @queues[queue.index].generations.has_drained(boundary)
+    :stopped(index, number) => @items[index].running?.submission.number != number
+    :nothing => true
   }
 }
 

@@ -135,6 +135,20 @@ fn Pool.enqueue(edit self, index: Member, submission: Submission) {
   }
 }
 
+// Takes back a pending run.
+fn Pool.withdraw(edit self, index: Member) {
+  pending = @items[index].pending.take() else panic("the caller has seen that it's pending")
+  queue = pending.submission.queue
+  match pending.place {
+    :backlog => @pending_links.leave(edit @queues[queue.index].backlog, index)
+    :ready => @pending_links.leave(edit @ready, index)
+    :parked => {}
+  }
+
+  if pending.place != :backlog { @release_slot(queue) }
+  @queues[queue.index].generations.leave(pending.submission.generation)
+}
+
 // Hands a slot straight to the first run in the backlog, so no slot is free while a run waits.
 fn Pool.release_slot(edit self, queue: Queue) {
   edit state = @queues[queue.index]

@@ -1,0 +1,52 @@
+import workpools { Pool }
+import ./helpers { outline }
+
+test "a canceled item doesn't run, and the others keep their order" {
+  var pool = Pool.new()
+  queue = pool.add_queue(each(:ordered, :concurrent, :up_to(2)))
+  var items = List.filled_by(3, _ => pool.add_item([]))
+  for item in items { pool.submit(item, queue) }
+
+  cancellation = pool.cancel(items.remove(each(0..3)))
+  expect cancellation.was_pending and pool.is_done(cancellation.ticket)
+  expect outline(edit pool, items)
+    == ["0 a starts on 1", "0 a finishes", "0 b starts on 1", "0 b finishes"]
+}
+
+test "canceling an idle item does nothing" {
+  var pool = Pool.new()
+  item = pool.add_item([])
+  cancellation = pool.cancel(item)
+  expect not cancellation.was_pending and pool.is_done(cancellation.ticket)
+  expect pool.submit(item, pool.add_queue(:ordered))
+}
+
+test "a running item is left to finish, and can't be submitted until it has" {
+  var pool = Pool.new()
+  queue = pool.add_queue(each(:ordered, :concurrent))
+  item = pool.add_item([:sleep(5ms)])
+  pool.submit(item, queue)
+  pool.advance(1ms)
+  pool.submit(item, queue)
+  pool.advance(1ms)
+
+  cancellation = pool.cancel(item)
+  expect cancellation.was_pending and not pool.is_done(cancellation.ticket)
+  expect pool.submit(item, queue) fails :being_canceled
+  pool.wait(cancellation.ticket)
+  expect pool.now() == 5ms and not pool.is_pending(item) and not pool.is_running(item)
+
+  expect pool.submit(item, queue)
+  pool.advance(1ms)
+  expect pool.is_running(item) and pool.is_done(cancellation.ticket)
+}
+
+test "a flush stops waiting for a run that's canceled" {
+  var pool = Pool.new()
+  queue = pool.add_queue(:ordered)
+  item = pool.add_item([:sleep(1h)])
+  pool.submit(item, queue)
+  flush = pool.flush(queue)
+  _ = pool.cancel(item)
+  expect pool.is_done(flush)
+}
