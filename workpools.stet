@@ -1,8 +1,8 @@
 // A kernel work queue, with simulated workers, one simulated CPU and a simulated clock.
 //
 // Drivers submit items to queues, and all the queues of a Pool share its workers. The pool adds a
-// worker only when the running one blocks, and retires those that stay idle. Nothing runs until the
-// caller lets time pass.
+// worker only when the running one blocks, and retires those that stay idle. If memory runs out, a
+// reserved worker serves the urgent queues. Nothing runs until the caller lets time pass.
 
 pub module
 
@@ -23,6 +23,9 @@ pub type Limit = Int where it >= 1
 pub type Concurrency = ordered | concurrent | up_to(Limit)
 
 pub type Worker = workers.Worker
+
+// While memory is exhausted, the pool can't add a worker.
+pub type Memory = available | exhausted
 
 // Items and queues are small handles. Use each only with the pool that it came from.
 pub type Item { index: Member }
@@ -78,11 +81,12 @@ pub type Pool {
   items: List<ItemState> = [],
   queues: List<QueueState> = [],
   workers: Workers,
+  memory: Memory = :available,
   time: Int = 0,
   cpu: Cpu = :free,
   submission_count: Int = 0,
   pending_links: Links = Links.new(),
-  ready: Line = Line.new(),
+  ready: [Line; 2] = [Line.new(); 2],
   running_links: Links = Links.new(),
   awake: Line = Line.new(),
   asleep: Line = Line.new(),
@@ -90,10 +94,14 @@ pub type Pool {
 
 // Each of a queue's runs needs one of its slots, from when it leaves the backlog until it finishes.
 type QueueState {
+  lane: Lane,
   free_slots: Int,
   backlog: Line = Line.new(),
   generations: Generations = Generations.new(),
 }
+
+// Each lane has a line in `ready`, so that the rescuer can find urgent work without a search.
+type Lane = ordinary | urgent
 
 type ItemState { steps: List<Step>, pending: Pending? = none, running: Running? = none }
 
@@ -118,14 +126,15 @@ pub fn Pool.new(idle_timeout: Span = 5m) -> Pool {
   Pool { workers: Workers.new(idle_timeout.micros()) }
 }
 
-pub fn Pool.add_queue(edit self, concurrency: Concurrency) -> Queue {
+// An urgent queue keeps going when memory is exhausted, and has no other privilege.
+pub fn Pool.add_queue(edit self, concurrency: Concurrency, is_urgent: Bool = false) -> Queue {
   free_slots = match concurrency {
     :ordered => 1
     :concurrent => Int.max_value()
     :up_to(limit) => limit
   }
 
-  @queues.push(QueueState { free_slots })
+  @queues.push(QueueState { lane: if is_urgent { :urgent } else { :ordinary }, free_slots })
   Queue { index: u32(@queues.size - 1) }
 }
 
@@ -193,6 +202,8 @@ pub fn Pool.wait(edit self, ticket: Ticket) fails OutOfTime {
   }
 }
 
+pub fn Pool.set_memory(edit self, memory: Memory) { @memory = memory }
+
 // Runs until something happens, and returns it. If nothing will by the time `until`, it moves the
 // clock on to that time and returns none. With no `until`, it returns none once nothing ever will.
 pub fn Pool.next_event(edit self, until: Duration? = none) -> Event? {
@@ -217,6 +228,7 @@ pub fn Pool.is_pending(self, item: Item) -> Bool { @items[item.index].pending is
 // Whether an item has a run that has started and not finished, even if it's asleep.
 pub fn Pool.is_running(self, item: Item) -> Bool { @items[item.index].running is not none }
 
+// Neither of these counts the rescuer.
 pub fn Pool.worker_count(self) -> Size { @workers.count }
 
 pub fn Pool.idle_worker_count(self) -> Size { @workers.idle_count() }

@@ -12,6 +12,8 @@ const end_of_time = 1 << 60
 // sleep.
 type Cpu = held(Member) | free | blocked
 
+type Source = idle | new | rescuer
+
 // Does the next thing that's due at the present time, if there is one.
 fn Pool.act(edit self) -> Event? {
   if @cpu is :held(holder) and @take_steps(holder) is some(event) { return event }
@@ -82,14 +84,42 @@ fn Pool.wake_sleepers(edit self) {
 
 // If a run that's ready should have the CPU next, starts it, or adds the worker that it needs.
 fn Pool.start_or_grow(edit self) -> Event? {
-  if @cpu is :held(_) { return none }
-  index = try first_startable(edit @ready, edit @pending_links, edit @items)
+  source = try @worker_source()
+  index = try @first_ready(is_urgent_only: source == :rescuer)
   if @awake.first() is some(rival) and @running_links.key(rival) < @pending_links.key(index) {
     return none
   }
 
-  if @workers.idle_count() > 0 { return :started(@start(index, @workers.take_idle())) }
-  :worker_added(@workers.add(@time))
+  match source {
+    :idle => :started(@start(index, @workers.take_idle()))
+    :new => :worker_added(@workers.add(@time))
+    :rescuer => :started(@start(index, @workers.take_rescuer()))
+  }
+}
+
+// Where the worker would come from if a run started now, or none if no run may start.
+fn Pool.worker_source(self) -> Source? {
+  if @cpu is :held(_) { return none }
+  if @workers.idle_count() > 0 { return :idle }
+  if @memory == :exhausted {
+    return if @workers.is_rescuer_free { :rescuer } else { none }
+  }
+
+  // The CPU is also let go when the rescuer finishes, but that's no reason to grow.
+  if @cpu == :blocked or @awake.is_empty() { :new } else { none }
+}
+
+// Returns the item with the earliest submission that could start.
+fn Pool.first_ready(edit self, is_urgent_only: Bool) -> Member? {
+  urgent = first_startable(edit @ready[Int(Lane.urgent)], edit @pending_links, edit @items)
+  if is_urgent_only { return urgent }
+  ordinary = first_startable(edit @ready[Int(Lane.ordinary)], edit @pending_links, edit @items)
+    else return urgent
+  if urgent is some(index) and @pending_links.key(index) < @pending_links.key(ordinary) {
+    index
+  } else {
+    ordinary
+  }
 }
 
 // Returns the first item in a line that isn't still running, and parks those ahead of it.
@@ -105,7 +135,7 @@ fn first_startable(edit line: Line, edit links: Links, edit items: [ItemState]) 
 
 fn Pool.start(edit self, index: Member, worker: Worker) -> Run {
   pending = @items[index].pending.take() else panic("only a pending item is in line")
-  @pending_links.leave(edit @ready, index)
+  @pending_links.leave(edit @ready[@lane_of(pending.submission)], index)
   @items[index].running = Running { submission: pending.submission, worker }
   @cpu = :held(index)
   @run_of(index)
@@ -141,7 +171,7 @@ fn Pool.withdraw(edit self, index: Member) {
   queue = pending.submission.queue
   match pending.place {
     :backlog => @pending_links.leave(edit @queues[queue.index].backlog, index)
-    :ready => @pending_links.leave(edit @ready, index)
+    :ready => @pending_links.leave(edit @ready[@lane_of(pending.submission)], index)
     :parked => {}
   }
 
@@ -163,12 +193,14 @@ fn Pool.release_slot(edit self, queue: Queue) {
 
 fn Pool.make_ready(edit self, index: Member, submission: Submission) {
   @items[index].pending = Pending { submission, place: :ready }
-  @pending_links.join(edit @ready, index, submission.number)
+  @pending_links.join(edit @ready[@lane_of(submission)], index, submission.number)
 }
 
 fn Pool.make_awake(edit self, index: Member) {
   @running_links.join(edit @awake, index, @running(index).submission.number)
 }
+
+fn Pool.lane_of(self, submission: Submission) -> Int { Int(@queues[submission.queue.index].lane) }
 
 fn Pool.running(self, index: Member) -> edit Running {
   @items[index].running else panic("only a running item has the CPU or waits for it")

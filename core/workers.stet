@@ -1,4 +1,5 @@
-// Keeps track of a pool's workers: how many there are, and which of them are idle.
+// Keeps track of a pool's workers: how many there are, and which of them are idle. The rescuer is
+// kept apart. It's there from the start, and is never counted or retired.
 
 // Workers are numbered from 1, and a number is never used again.
 pub type Worker = numbered(Int) | rescuer
@@ -22,6 +23,7 @@ pub type Workers {
   idle: Deque<Idler>,
   last_number: Int = 1,
   pub readonly count: Size = 1,
+  pub readonly is_rescuer_free: Bool = true,
 }
   claim @count >= 1
 
@@ -44,8 +46,18 @@ pub fn Workers.take_idle(edit self) -> Worker {
   :numbered(idler.number)
 }
 
+pub fn Workers.take_rescuer(edit self) -> Worker {
+  require @is_rescuer_free
+
+  @is_rescuer_free = false
+  :rescuer
+}
+
 pub fn Workers.release(edit self, worker: Worker, now: Int) {
-  if worker is :numbered(number) { @idle.push_back(Idler { number, since: now }) }
+  match worker {
+    :numbered(number) => @idle.push_back(Idler { number, since: now })
+    :rescuer => @is_rescuer_free = true
+  }
 }
 
 // Returns when a worker will retire if it gets no work before then. The last one never does.

@@ -1,0 +1,68 @@
+import workpools { Pool }
+import ./helpers { outline, story }
+
+// Its only worker is asleep for an hour, and it has no memory for another.
+fn starved_pool() -> Pool {
+  var pool = Pool.new()
+  pool.submit(pool.add_item([:sleep(1h)]), pool.add_queue(:concurrent))
+  pool.advance(0s)
+  pool.set_memory(:exhausted)
+  pool
+}
+
+test "the rescuer runs urgent items one at a time, and the rest wait for memory" {
+  var pool = starved_pool()
+  ordinary = pool.add_queue(:concurrent)
+  urgent = List.filled_by(2, _ => pool.add_queue(:concurrent, is_urgent: true))
+  items = List.filled_by(3, _ => pool.add_item([:sleep(2ms)]))
+  for at, queue in [ordinary, urgent[1], urgent[0]] { pool.submit(items[at], queue) }
+  expect outline(edit pool, items, until: 10ms)
+    == ["0 b starts on the rescuer", "2 b finishes", "2 c starts on the rescuer", "4 c finishes"]
+
+  pool.set_memory(:available)
+  expect outline(edit pool, items) == ["10 a starts on 2", "12 a finishes"]
+}
+
+test "the rescuer stays in reserve while a worker is idle or can be added" {
+  var pool = Pool.new()
+  queue = pool.add_queue(:concurrent, is_urgent: true)
+  items = List.filled_by(2, _ => pool.add_item([:sleep(1ms)]))
+  for memory_left in [true, false] {
+    pool.set_memory(if memory_left { :available } else { :exhausted })
+    for item in items { pool.submit(item, queue) }
+    expect outline(edit pool, items, until: pool.now() + 5ms)
+        .count(line => line.contains("rescuer"))
+      == 0
+    expect pool.worker_count() == 2 and pool.idle_worker_count() == 2
+  }
+}
+
+test "the rescuer doesn't stay on for its item's next run on an ordinary queue" {
+  var pool = starved_pool()
+  item = pool.add_item([:sleep(2ms)])
+  pool.submit(item, pool.add_queue(:ordered, is_urgent: true))
+  pool.advance(1ms)
+  pool.submit(item, pool.add_queue(:ordered))
+  expect outline(edit pool, [item]) == ["2 a finishes"] and pool.is_pending(item)
+}
+
+test "the pool doesn't grow just because the rescuer has finished" {
+  var pool = starved_pool()
+  urgent = pool.add_queue(:concurrent, is_urgent: true)
+  items = [pool.add_item([:sleep(2ms)]), pool.add_item([:compute(5ms)])]
+  pool.submit(items[0], urgent)
+  pool.advance(1ms)
+  pool.set_memory(:available)
+  pool.submit(items[0], urgent)
+  pool.submit(items[1], urgent)
+  expect story(edit pool, items, until: 6ms) == [
+    "1 worker 2 is added",
+    "1 b starts on 2",
+    "2 a resumes",
+    "2 a finishes",
+    "2 b resumes",
+    "6 b finishes",
+    "6 a starts on 2",
+    "6 a sleeps",
+  ]
+}
