@@ -28,7 +28,7 @@ pub type Worker = workers.Worker
 pub type Memory = available | exhausted
 
 // Items and queues are small handles. Use each only with the pool that it came from.
-pub type Item { index: Member }
+pub type Item { index: Member, serial: Int }
 pub type Queue { index: u32 }
 
 Item is Equal
@@ -67,6 +67,13 @@ Refusal is Shown {
   }
 }
 
+// An item can't be removed while it's pending or running.
+pub data StillBusy {}
+
+StillBusy is Shown {
+  fn text(self) -> Text { "the item is still pending or running" }
+}
+
 // The clock ends after about 36,000 years.
 pub data OutOfTime {}
 
@@ -79,6 +86,7 @@ OutOfTime is Shown {
 // waking time, and the other lines by submission number.
 pub type Pool {
   items: List<ItemState> = [],
+  vacant: List<Member> = [],
   queues: List<QueueState> = [],
   workers: Workers,
   memory: Memory = :available,
@@ -103,7 +111,13 @@ type QueueState {
 // Each lane has a line in `ready`, so that the rescuer can find urgent work without a search.
 type Lane = ordinary | urgent
 
-type ItemState { steps: List<Step>, pending: Pending? = none, running: Running? = none }
+// `serial` counts the items that were removed from this position, so their handles don't match.
+type ItemState {
+  serial: Int = 0,
+  steps: List<Step>,
+  pending: Pending? = none,
+  running: Running? = none,
+}
 
 type Submission { number: Int, queue: Queue, generation: Generation }
 
@@ -141,10 +155,23 @@ pub fn Pool.add_queue(edit self, concurrency: Concurrency, is_urgent: Bool = fal
 // Adds an item that takes these steps each time it runs. This allocates all that `submit` will
 // need.
 pub fn Pool.add_item(edit self, take steps: List<Step>) -> Item {
+  if @vacant.pop() is some(index) {
+    @items[index].steps = steps
+    return Item { index, serial: @items[index].serial }
+  }
+
   @pending_links.add_member()
   @running_links.add_member()
   @items.push(ItemState { steps })
-  Item { index: u32(@items.size - 1) }
+  Item { index: u32(@items.size - 1), serial: 0 }
+}
+
+// Frees an idle item. To make it idle, cancel it and wait. Using its handle afterward is a panic.
+pub fn Pool.remove_item(edit self, item: Item) fails StillBusy {
+  if @is_pending(item) or @is_running(item) { fail StillBusy {} }
+  @items[item.index].serial += 1
+  @items[item.index].steps = []
+  @vacant.push(item.index)
 }
 
 // Asks for one run of an item. Returns false if it was already pending, since that run will do. An
@@ -152,12 +179,12 @@ pub fn Pool.add_item(edit self, take steps: List<Step>) -> Item {
 pub fn Pool.submit(edit self, item: Item, queue: Queue) -> ignorable Bool fails Refusal {
   claim never allocates
 
-  if @items[item.index].pending is some(pending) {
+  if @state(item).pending is some(pending) {
     if pending.submission.queue == queue { return false }
     fail :pending_elsewhere(pending.submission.queue)
   }
 
-  if @items[item.index].running is some(running) and running.is_canceled { fail :being_canceled }
+  if @state(item).running is some(running) and running.is_canceled { fail :being_canceled }
 
   generation = @queues[queue.index].generations.enter()
   @submission_count += 1
@@ -177,7 +204,7 @@ pub fn Pool.cancel(edit self, item: Item) -> Cancellation {
 
   was_pending = @is_pending(item)
   if was_pending { @withdraw(item.index) }
-  edit running = @items[item.index].running
+  edit running = @state(item).running
     else return Cancellation { was_pending, ticket: Ticket { goal: :nothing } }
 
   running.is_canceled = true
@@ -223,12 +250,17 @@ pub fn Pool.advance(edit self, span: Span) {
 pub fn Pool.now(self) -> Duration { @time * 1us }
 
 // Whether an item has a run that's yet to start.
-pub fn Pool.is_pending(self, item: Item) -> Bool { @items[item.index].pending is not none }
+pub fn Pool.is_pending(self, item: Item) -> Bool { @state(item).pending is not none }
 
 // Whether an item has a run that has started and not finished, even if it's asleep.
-pub fn Pool.is_running(self, item: Item) -> Bool { @items[item.index].running is not none }
+pub fn Pool.is_running(self, item: Item) -> Bool { @state(item).running is not none }
 
 // Neither of these counts the rescuer.
 pub fn Pool.worker_count(self) -> Size { @workers.count }
 
 pub fn Pool.idle_worker_count(self) -> Size { @workers.idle_count() }
+
+fn Pool.state(self, item: Item) -> edit ItemState {
+  if @items[item.index].serial != item.serial { panic("the item has been removed") }
+  @items[item.index]
+}

@@ -208,5 +208,6 @@ fn Pool.running(self, index: Member) -> edit Running {
 
 fn Pool.run_of(self, index: Member) -> Run {
   running = @running(index)
-  Run { item: Item { index }, queue: running.submission.queue, worker: running.worker }
+  item = Item { index, serial: @items[index].serial }
+  Run { item, queue: running.submission.queue, worker: running.worker }
 }

@@ -1,4 +1,6 @@
-import workpools { Pool }
+import sim
+import tasks
+import workpools { Pool, StillBusy }
 import ./helpers { outline }
 
 test "a canceled item doesn't run, and the others keep their order" {
@@ -49,4 +51,32 @@ test "a flush stops waiting for a run that's canceled" {
   flush = pool.flush(queue)
   _ = pool.cancel(item)
   expect pool.is_done(flush)
+}
+
+test "an item can be removed only when it's idle, and its tickets stay done" {
+  var pool = Pool.new()
+  queue = pool.add_queue(:ordered)
+  item = pool.add_item([:sleep(5ms)])
+  pool.submit(item, queue)
+  expect pool.remove_item(item) fails StillBusy {}
+  pool.advance(1ms)
+  expect pool.remove_item(item) fails StillBusy {}
+
+  ticket = pool.cancel(item).ticket
+  pool.wait(ticket)
+  pool.remove_item(item)
+  successor = pool.add_item([:compute(1ms)])
+  pool.submit(successor, queue)
+  expect outline(edit pool, [item, successor], until: 5ms) == ["5 b starts on 1"]
+  expect pool.is_done(ticket)
+  expect outline(edit pool, [item, successor]) == ["6 b finishes"]
+}
+
+test "a removed item's handle can't reach the item that takes its place" {
+  var pool = Pool.new()
+  item = pool.add_item([])
+  pool.remove_item(item)
+  _ = pool.add_item([])
+  sim.allow_panics(1)
+  expect tasks.isolated(() => pool.is_pending(item)) fails tasks.StopReport { .. }
 }
