@@ -1,0 +1,210 @@
+// The plain version of a pool. It keeps every submission in one list, searches that for each
+// decision, and moves its clock a microsecond at a time.
+
+import workpools { Event, Memory, Refusal, Run, Ticket, Worker }
+import ./scenario { Rig, Scenario }
+
+type Phase = pending | started | over
+
+type Job {
+  item: Size,
+  queue: Size,
+  phase: Phase = :pending,
+  worker: Worker? = none,
+  steps_taken: Size = 0,
+  compute_left: Int = 0,
+  wakes_at: Int = 0,
+  is_canceled: Bool = false,
+}
+
+type Answer = accepted | already_pending | pending_elsewhere | being_canceled
+
+type Model {
+  scenario: Scenario,
+  jobs: List<Job> = [],
+  time: Int = 0,
+  holder: Size? = none,
+  has_blocked: Bool = false,
+  memory: Memory = :available,
+  idle: List<(Worker, Int)> = [(:numbered(1), 0)],
+  worker_count: Int = 1,
+  last_worker: Int = 1,
+}
+
+fn Model.job_of(self, item: Size, phase: Phase) -> Size? {
+  @jobs.find_where(job => job.item == item and job.phase == phase)
+}
+
+fn Model.submit(edit self, item: Size, queue: Size) -> Answer {
+  if @job_of(item, :pending) is some(at) {
+    return if @jobs[at].queue == queue { :already_pending } else { :pending_elsewhere }
+  }
+
+  if @job_of(item, :started) is some(at) and @jobs[at].is_canceled { return :being_canceled }
+  @jobs.push(Job { item, queue })
+  :accepted
+}
+
+fn Model.unfinished(self, matches: fn(Job) -> Bool) -> List<Size> {
+  var found = List<Size>()
+  for at, job in @jobs {
+    if job.phase != :over and matches(job) { found.push(at) }
+  }
+
+  found
+}
+
+fn Model.is_awake(self, job: Job) -> Bool { job.phase == :started and job.wakes_at <= @time }
+
+fn Model.can_start(self, at: Size) -> Bool {
+  job = @jobs[at]
+  if job.phase != :pending or @holder is not none { return false }
+  if @job_of(job.item, :started) is not none { return false }
+
+  plan = @scenario.queues[job.queue]
+  ahead = @jobs[..at].count(other => other.queue == job.queue and other.phase != :over)
+  if not plan.has_room(ahead) { return false }
+
+  if not @idle.is_empty() { return true }
+  if @memory == :available {
+    return @has_blocked or not @jobs.any(other => @is_awake(other))
+  }
+
+  plan.is_urgent and not @jobs.any(other => other.phase == :started and other.worker == :rescuer)
+}
+
+fn Model.run(self, at: Size, rig: Rig) -> Run {
+  job = @jobs[at]
+  worker = job.worker else panic("the job has started")
+  Run { item: rig.items[job.item], queue: rig.queues[job.queue], worker }
+}
+
+fn Model.carry_on(edit self, at: Size, rig: Rig) -> Event? {
+  run = @run(at, rig)
+  edit job = @jobs[at]
+  for step in @scenario.scripts[job.item][job.steps_taken..] {
+    if job.compute_left > 0 { break }
+    job.steps_taken += 1
+    match step {
+      :compute(span) => job.compute_left = span.micros()
+      :sleep(span) => {
+        job.wakes_at = @time + span.micros()
+        (@holder, @has_blocked) = (none, true)
+        return :slept(run)
+      }
+    }
+  }
+
+  if job.compute_left > 0 { return none }
+  job.phase = :over
+  (@holder, @has_blocked) = (none, false)
+  if run.worker != :rescuer { @idle.push((run.worker, @time)) }
+  :finished(run)
+}
+
+fn Model.start(edit self, at: Size, rig: Rig) -> Event {
+  if @idle.is_empty() and @memory == :available {
+    @worker_count += 1
+    @last_worker += 1
+    @idle.push((:numbered(@last_worker), @time))
+    return :worker_added(:numbered(@last_worker))
+  }
+
+  @jobs[at].worker = if @idle.pop() is some((worker, _)) { worker } else { :rescuer }
+  @jobs[at].phase = :started
+  @holder = at
+  :started(@run(at, rig))
+}
+
+fn Model.event_now(edit self, rig: Rig) -> Event? {
+  if @holder is some(at) and @carry_on(at, rig) is some(event) { return event }
+  for at in 0..@jobs.size {
+    if @holder == at { break }
+    if @can_start(at) { return @start(at, rig) }
+    if @is_awake(@jobs[at]) {
+      @holder = at
+      return :resumed(@run(at, rig))
+    }
+  }
+
+  (worker, since) = try @idle.first()
+  if @worker_count == 1 or @time - since < @scenario.idle_timeout { return none }
+  @idle.remove(0)
+  @worker_count -= 1
+  :worker_retired(worker)
+}
+
+fn Model.next_event(edit self, until: Int, rig: Rig) -> Event? {
+  loop {
+    if @event_now(rig) is some(event) { return event }
+    if @time == until { return none }
+    @time += 1
+    if @holder is some(at) { @jobs[at].compute_left -= 1 }
+  }
+}
+
+// The pool and the model side by side. Each ticket is kept with the jobs that it waits for.
+type Pair { rig: Rig, model: Model, tickets: List<(Ticket, List<Size>)> = [] }
+
+fn Pair.submit(edit self, item: Size, queue: Size) -> Answer {
+  is_new = @rig.pool.submit(@rig.items[item], @rig.queues[queue]) catch refusal {
+    return if refusal == Refusal.being_canceled { :being_canceled } else { :pending_elsewhere }
+  }
+
+  if is_new { :accepted } else { :already_pending }
+}
+
+fn Pair.cancel(edit self, item: Size) {
+  cancellation = @rig.pool.cancel(@rig.items[item])
+  expect cancellation.was_pending == (@model.job_of(item, :pending) is not none)
+  if @model.job_of(item, :pending) is some(at) { @model.jobs[at].phase = :over }
+  if @model.job_of(item, :started) is some(at) { @model.jobs[at].is_canceled = true }
+  @tickets.push((cancellation.ticket, @model.unfinished(job => job.item == item)))
+}
+
+fn Pair.step(edit self, until: Int) -> Bool {
+  event = @rig.pool.next_event(until * 1us)
+  expect event == @model.next_event(until, @rig)
+  @compare()
+  event is not none
+}
+
+fn Pair.compare(self) {
+  pool = @rig.pool
+  expect pool.now().micros() == @model.time
+  expect pool.worker_count() == @model.worker_count and pool.idle_worker_count() == @model.idle.size
+  for at, item in @rig.items {
+    expect pool.is_pending(item) == (@model.job_of(at, :pending) is not none)
+    expect pool.is_running(item) == (@model.job_of(at, :started) is not none)
+  }
+
+  for (ticket, jobs) in @tickets {
+    expect pool.is_done(ticket) == jobs.all(at => @model.jobs[at].phase == :over)
+  }
+}
+
+test "a pool agrees with the plain version, event for event" (seed: u64) {
+  scenario = Scenario.new(seed)
+  var pair = Pair { rig: scenario.rig(), model: Model { scenario } }
+  for command in scenario.commands {
+    match command {
+      :submit(item, queue) => expect pair.submit(item, queue) == pair.model.submit(item, queue)
+      :flush(queue) => {
+        jobs = pair.model.unfinished(job => job.queue == queue)
+        pair.tickets.push((pair.rig.pool.flush(pair.rig.queues[queue]), jobs))
+      }
+      :cancel(item) => pair.cancel(item)
+      :set_memory(memory) => {
+        pair.rig.pool.set_memory(memory)
+        pair.model.memory = memory
+      }
+      :step(span) => _ = pair.step(pair.model.time + span)
+      :advance(span) => {
+        until = pair.model.time + span
+        while pair.step(until) {}
+      }
+    }
+
+    pair.compare()
+  }
+}

@@ -1,0 +1,77 @@
+// Makes random workloads. Spans are a few microseconds, so that many things happen at one moment.
+
+import random { Rng }
+import workpools { Concurrency, Item, Memory, Pool, Queue, Step }
+
+pub data QueuePlan { concurrency: Concurrency, is_urgent: Bool }
+
+// Items and queues are named by position. `step` takes one event, if it comes within that many
+// microseconds, so the next command lands between the events of one moment.
+pub type Command =
+  | submit(Size, Size)
+  | flush(Size)
+  | cancel(Size)
+  | set_memory(Memory)
+  | step(Size)
+  | advance(Size)
+
+pub data Scenario {
+  idle_timeout: Size,
+  queues: List<QueuePlan>,
+  scripts: List<List<Step>>,
+  commands: List<Command>,
+}
+
+// A pool that's set up for a scenario.
+pub data Rig { pool: Pool, items: List<Item>, queues: List<Queue> }
+
+pub fn Scenario.new(seed: u64) -> Scenario {
+  var rng = random.new(seed)
+  queues = List.filled_by(1 + rng.below(3), _ => random_queue(edit rng))
+  scripts = List.filled_by(1 + rng.below(10), _ => random_script(edit rng))
+
+  // Some pools are swamped, and others are mostly idle.
+  pace = 2 + rng.below(12)
+  commands = List.filled_by(200, _ => match rng.below(20) {
+    0..=8 => Command.submit(rng.below(scripts.size), rng.below(queues.size))
+    9 | 10 => :flush(rng.below(queues.size))
+    11 => :cancel(rng.below(scripts.size))
+    12 => :set_memory(if rng.below(2) == 0 { :available } else { :exhausted })
+    13..=16 => :step(rng.below(pace))
+    else => :advance(rng.below(pace))
+  })
+
+  Scenario { idle_timeout: rng.below(12), queues, scripts, commands }
+}
+
+pub fn Scenario.rig(self) -> Rig {
+  var pool = Pool.new(@idle_timeout * 1us)
+  items = @scripts.map(steps => pool.add_item(steps))
+  queues = @queues.map(plan => pool.add_queue(plan.concurrency, plan.is_urgent))
+  Rig { pool, items, queues }
+}
+
+// Whether a queue lets a run be in progress beside this many others.
+pub fn QueuePlan.has_room(self, others: Int) -> Bool {
+  match @concurrency {
+    :ordered => others == 0
+    :concurrent => true
+    :up_to(limit) => others < limit
+  }
+}
+
+fn random_queue(edit rng: Rng) -> QueuePlan {
+  concurrency: Concurrency = match rng.below(3) {
+    0 => :ordered
+    1 => :concurrent
+    else => :up_to(2 + rng.below(2))
+  }
+
+  QueuePlan { concurrency, is_urgent: rng.below(2) == 0 }
+}
+
+fn random_script(edit rng: Rng) -> List<Step> {
+  List.filled_by(rng.below(5), _ => {
+    if rng.below(2) == 0 { Step.compute(rng.below(4) * 1us) } else { :sleep(rng.below(9) * 1us) }
+  })
+}
