@@ -1,0 +1,170 @@
+// Watches random workloads for the harms that NOTES.md rules out. Unlike the model, this knows
+// nothing of how the pool chooses what to run.
+
+import workpools { Event, Item, Memory, Queue, Run, Step, Ticket }
+import ./scenario { Command, QueuePlan, Rig, Scenario }
+
+type Watcher {
+  scenario: Scenario,
+  rig: Rig,
+  memory: Memory = :available,
+  owed: List<(Item, Queue)> = [],
+  in_progress: List<(Run, Duration)> = [],
+  asleep: List<Run> = [],
+  last_turn: Event? = none,
+  cancellations: List<(Item, Ticket)> = [],
+}
+
+fn Watcher.new(scenario: Scenario) -> Watcher { Watcher { scenario, rig: scenario.rig() } }
+
+fn Watcher.plan(self, queue: Queue) -> QueuePlan {
+  @scenario.queues[@rig.queues.find(queue) else panic("an unknown queue")]
+}
+
+fn Watcher.least_time(self, item: Item) -> Duration {
+  steps = @scenario.scripts[@rig.items.find(item) else panic("an unknown item")]
+  steps.sum(step => match step {
+    :compute(span) | :sleep(span) => span.micros()
+  }) * 1us
+}
+
+fn Watcher.see_start(edit self, run: Run) {
+  expect @in_progress.all(((other, _)) => other.item != run.item and other.worker != run.worker)
+
+  plan = @plan(run.queue)
+  expect plan.has_room(@in_progress.count(((other, _)) => other.queue == run.queue))
+  if run.worker == :rescuer { expect plan.is_urgent and @memory == :exhausted }
+
+  at = @owed.find((run.item, run.queue)) else panic("a run that nobody is owed")
+  if plan.concurrency == :ordered { expect @owed[..at].all(((_, queue)) => queue != run.queue) }
+  @owed.remove(at)
+  @in_progress.push((run, @rig.pool.now()))
+}
+
+fn Watcher.see(edit self, event: Event) {
+  match event {
+    :started(run) => @see_start(run)
+    :slept(run) => @asleep.push(run)
+    :resumed(run) => @asleep.retain(other => other != run)
+    :finished(run) => {
+      at = @in_progress.find_where(((other, _)) => other == run) else panic("it never started")
+      expect @rig.pool.now() - @in_progress.remove(at).1 >= @least_time(run.item)
+    }
+    :worker_added(_) => {
+      expect @memory == :available and @rig.pool.idle_worker_count() == 1
+      expect @last_turn is some(:slept(_)) or @asleep.size == @in_progress.size
+    }
+    :worker_retired(worker) => expect @in_progress.all(((run, _)) => run.worker != worker)
+  }
+
+  if event is not :worker_retired(_) { @last_turn = event }
+  @see_cancellations()
+}
+
+fn Watcher.see_cancellations(edit self) {
+  for (item, ticket) in @cancellations {
+    if @rig.pool.is_done(ticket) {
+      expect @owed.all(((other, _)) => other != item)
+      expect @in_progress.all(((run, _)) => run.item != item)
+    }
+  }
+
+  @cancellations.retain(((_, ticket)) => not @rig.pool.is_done(ticket))
+}
+
+fn Watcher.obey(edit self, command: Command) {
+  edit pool = @rig.pool
+  match command {
+    :submit(item_at, queue_at) => {
+      (item, queue) = (@rig.items[item_at], @rig.queues[queue_at])
+      is_new = pool.submit(item, queue) catch _ { return }
+      expect is_new == @owed.all(((other, _)) => other != item)
+      if is_new { @owed.push((item, queue)) }
+    }
+    :flush(queue) => _ = pool.flush(@rig.queues[queue])
+    :cancel(at) => {
+      item = @rig.items[at]
+      @cancellations.push((item, pool.cancel(item).ticket))
+      @owed.retain(((other, _)) => other != item)
+      @see_cancellations()
+    }
+    :set_memory(memory) => {
+      pool.set_memory(memory)
+      @memory = memory
+    }
+    :step(span) => if pool.next_event(pool.now() + span * 1us) is some(event) { @see(event) }
+    :advance(span) => @watch(until: pool.now() + span * 1us)
+  }
+}
+
+fn Watcher.watch(edit self, until: Duration?) {
+  while @rig.pool.next_event(until) is some(event) { @see(event) }
+}
+
+test "no rule is broken, all the work gets done, and the pool shrinks to one worker" (seed: u64) {
+  scenario = Scenario.new(seed)
+  var watcher = Watcher.new(scenario)
+  for command in scenario.commands { watcher.obey(command) }
+  watcher.watch(until: none)
+  expect watcher.owed.is_empty() and watcher.in_progress.is_empty()
+  expect watcher.cancellations.is_empty() and watcher.rig.pool.worker_count() == 1
+}
+
+// Gives a command to a pool. Returns when the ticket became done, if that was during this command.
+fn obey(edit rig: Rig, command: Command, ticket: Ticket? = none) -> Duration? {
+  edit pool = rig.pool
+  match command {
+    :submit(item, queue) => _ = pool.submit(rig.items[item], rig.queues[queue]) catch _ { false }
+    :flush(queue) => _ = pool.flush(rig.queues[queue])
+    :cancel(item) => _ = pool.cancel(rig.items[item])
+    :set_memory(_) => {}
+    :step(span) | :advance(span) => {
+      until = pool.now() + span * 1us
+      while pool.next_event(until) is not none {
+        if ticket is some(awaited) and pool.is_done(awaited) { return pool.now() }
+        if command is :step(_) { break }
+      }
+    }
+  }
+
+  none
+}
+
+test "urgent work gets done with no memory and no worker to spare" (seed: u64) {
+  scenario = Scenario.new(seed)
+  var rig = scenario.rig()
+  rig.pool.submit(rig.pool.add_item([:sleep(1h)]), rig.pool.add_queue(:concurrent))
+  rig.pool.advance(0s)
+  rig.pool.set_memory(:exhausted)
+
+  for command in scenario.commands { _ = obey(edit rig, command) }
+  for at, plan in scenario.queues {
+    if plan.is_urgent { rig.pool.wait(rig.pool.flush(rig.queues[at])) }
+  }
+
+  expect rig.pool.now() < 1h and rig.pool.worker_count() == 1
+}
+
+// When a ticket becomes done, if the pool is given these commands in the meantime.
+fn time_done(take rig: Rig, ticket: Ticket, commands: [Command]) -> Duration {
+  for command in commands {
+    if rig.pool.is_done(ticket) { break }
+    if obey(edit rig, command, ticket) is some(time) { return time }
+  }
+
+  rig.pool.wait(ticket)
+  rig.pool.now()
+}
+
+test "while there's memory, later submissions don't delay a flush at all" (seed: u64) {
+  scenario = Scenario.new(seed)
+  var rig = scenario.rig()
+  for at, command in scenario.commands {
+    _ = obey(edit rig, command)
+    if command is :flush(queue) {
+      ticket = rig.pool.flush(rig.queues[queue])
+      later = scenario.commands[at..].filter(other => other is not :cancel(_))
+      expect time_done(rig, ticket, later) == time_done(rig, ticket, [])
+    }
+  }
+}
