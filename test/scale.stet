@@ -1,0 +1,121 @@
+// Puts a million runs through each kind of load, checks the outcome, and prints how long each took.
+// Anything that scanned the items, in a flush or elsewhere, would take hours here.
+
+import random
+import workpools { Concurrency, Item, Pool, Step }
+
+const run_count = 1_000_000
+
+data WrongOutcome { expected: Text }
+
+fn confirm(is_true: Bool, expected: Str) {
+  if not is_true { fail WrongOutcome { expected } }
+}
+
+fn timed<E>(name: Str, load: fn() fails E) fails E {
+  start = Clock.monotonic()
+  load()
+  nanoseconds = (Clock.monotonic() - start).micros() * 1000 / run_count
+  Console.print("{name.pad_end(44)}{nanoseconds} ns a run")
+}
+
+// Submits all the items and waits for them, as many times as makes a million runs.
+fn in_batches(
+  name: Str,
+  concurrency: Concurrency,
+  batch_size: Size,
+  steps: [Step],
+  end: Duration,
+  worker_count: Size,
+) {
+  var pool = Pool.new()
+  queue = pool.add_queue(concurrency)
+  items = List.filled_by(batch_size, _ => pool.add_item(steps))
+  timed(name, () => {
+    for _ in 0..run_count / batch_size {
+      for item in items { pool.submit(item, queue) }
+      pool.wait(pool.flush(queue))
+    }
+  })
+
+  confirm(
+    pool.now() == end and pool.worker_count() == worker_count,
+    "{end} with {worker_count} workers",
+  )
+}
+
+fn scattered_sleepers() {
+  var pool = Pool.new(), rng = random.new(1)
+  queue = pool.add_queue(:concurrent)
+  naps = List.filled_by(run_count, _ => rng.below(100_000_000) * 1us)
+  items = naps.map(nap => pool.add_item([:sleep(nap)]))
+  timed("all asleep at once, for random times", () => {
+    for item in items { pool.submit(item, queue) }
+    pool.wait(pool.flush(queue))
+  })
+
+  confirm(
+    pool.now() == naps.max() and pool.worker_count() == run_count,
+    "a worker for each sleeper",
+  )
+  pool.advance(5m)
+  confirm(pool.worker_count() == 1, "all but one worker to retire")
+}
+
+fn flush_after_each() {
+  var pool = Pool.new()
+  queue = pool.add_queue(:ordered)
+  items = List.filled_by(run_count, _ => pool.add_item([:compute(1us)]))
+  timed("a flush outstanding for each", () => {
+    flushes = items.map(item => {
+      pool.submit(item, queue)
+      pool.flush(queue)
+    })
+
+    for at, flush in flushes {
+      pool.wait(flush)
+      confirm(pool.now() == (at + 1) * 1us, "each flush to end with its own item")
+    }
+  })
+}
+
+fn cancel_at_random() {
+  var pool = Pool.new(), rng = random.new(2)
+  queue = pool.add_queue(:concurrent)
+  items = List.filled_by(run_count, _ => pool.add_item([:compute(1us)]))
+  var shuffled: List<Item> = copy items
+  rng.shuffle(edit shuffled)
+  timed("half canceled, at random", () => {
+    for item in items { pool.submit(item, queue) }
+    for item in shuffled[..run_count / 2] { _ = pool.cancel(item) }
+    pool.wait(pool.flush(queue))
+  })
+
+  confirm(pool.now() == run_count / 2 * 1us, "only the other half to run")
+}
+
+fn rescue_past_ordinary_work() {
+  var pool = Pool.new()
+  (ordinary, urgent) = (pool.add_queue(:concurrent), pool.add_queue(:concurrent, is_urgent: true))
+  pool.set_memory(:exhausted)
+  pool.submit(pool.add_item([:sleep(1h)]), ordinary)
+  for _ in 0..run_count { pool.submit(pool.add_item([]), ordinary) }
+  items = List.filled_by(run_count, _ => pool.add_item([:sleep(1us)]))
+  timed("rescued, from behind a million others", () => {
+    for item in items { pool.submit(item, urgent) }
+    pool.wait(pool.flush(urgent))
+  })
+
+  confirm(pool.now() == 1s, "the rescuer to run them one after another")
+}
+
+fn main() {
+  in_batches("computing, 100 at a time", :concurrent, 100, [:compute(1us)], 1s, 1)
+  in_batches("computing, all at once", :concurrent, run_count, [:compute(1us)], 1s, 1)
+  in_batches("sleeping, 100 at a time", :concurrent, 100, [:sleep(1ms)], 10s, 100)
+  in_batches("sleeping, in order", :ordered, run_count, [:compute(1us), :sleep(1us)], 2s, 1)
+  scattered_sleepers()
+  flush_after_each()
+  cancel_at_random()
+  rescue_past_ordinary_work()
+}
