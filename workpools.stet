@@ -178,6 +178,14 @@ pub fn Pool.remove_item(edit self, item: Item) fails StillBusy {
 // item stops being pending when it starts, so one that's running gets another run afterward.
 pub fn Pool.submit(edit self, item: Item, queue: Queue) -> ignorable Bool fails Refusal {
   claim never allocates
+  claim if (old self).is_pending(item) or fails { identical(self, old self) }
+  claim if succeeds {
+    @is_pending(item) and result == not (old self).is_pending(item)
+  }
+
+  claim fails == (old self).refuses(item, queue)
+  claim same_running(old @items, @items, except: none)
+    and same_pending(old @items, @items, except: item.index)
 
   if @state(item).pending is some(pending) {
     if pending.submission.queue == queue { return false }
@@ -201,6 +209,11 @@ pub fn Pool.flush(edit self, queue: Queue) -> Ticket {
 // can't be submitted, so it's idle at the moment when the ticket is done.
 pub fn Pool.cancel(edit self, item: Item) -> Cancellation {
   claim never allocates
+  claim not @is_pending(item) and result.was_pending == (old self).is_pending(item)
+  claim @is_done(result.ticket) == not @is_running(item)
+  claim @is_canceling(item) == @is_running(item)
+  claim same_running(old @items, @items, except: none)
+    and same_pending(old @items, @items, except: item.index)
 
   was_pending = @is_pending(item)
   if was_pending { @withdraw(item.index) }
@@ -224,6 +237,8 @@ pub fn Pool.is_done(self, ticket: Ticket) -> Bool {
 
 // Runs until a ticket is done, and stops right there.
 pub fn Pool.wait(edit self, ticket: Ticket) fails OutOfTime {
+  claim if succeeds { @is_done(ticket) }
+
   while not @is_done(ticket) {
     if @next_event() is none { fail OutOfTime {} }
   }
@@ -234,7 +249,22 @@ pub fn Pool.set_memory(edit self, memory: Memory) { @memory = memory }
 // Runs until something happens, and returns it. If nothing will by the time `until`, it moves the
 // clock on to that time and returns none. With no `until`, it returns none once nothing ever will.
 pub fn Pool.next_event(edit self, until: Duration? = none) -> Event? {
+  claim accounts_for(result, old @items, @items)
+
+  // The pool grows by one worker at a time, and only if it has none that's running or idle.
+  claim if @worker_count() > (old self).worker_count() {
+    result is some(:worker_added(_))
+      and @worker_count() == (old self).worker_count() + 1
+      and old @cpu is not :held(_)
+      and (old self).idle_worker_count() == 0
+      and @memory == :available
+  }
+
   loop {
+    invariant accounts_for(none, old @items, @items)
+    invariant identical(@workers, old @workers) and @memory == old @memory
+    invariant if old @cpu is :held(_) { @cpu is :held(_) }
+
     if @act() is some(event) { return event }
     if not @pass_time(until) { return none }
   }
@@ -263,4 +293,56 @@ pub fn Pool.idle_worker_count(self) -> Size { @workers.idle_count() }
 fn Pool.state(self, item: Item) -> edit ItemState {
   if @items[item.index].serial != item.serial { panic("the item has been removed") }
   @items[item.index]
+}
+
+// The claims above are written in terms of these definitions, which are never compiled.
+
+spec fn Pool.refuses(self, item: Item, queue: Queue) -> Bool {
+  pending = @items.get(item.index)?.pending else return @is_canceling(item)
+  pending.submission.queue != queue
+}
+
+spec fn Pool.is_canceling(self, item: Item) -> Bool {
+  @items.get(item.index)?.running is some(running) and running.is_canceled
+}
+
+// No item has begun or ceased to be running, apart from `except`.
+spec fn same_running(before: [ItemState], after: [ItemState], except: Member?) -> Bool {
+  after.size == before.size and every at, state in before {
+    (except is some(changed) and at == changed)
+      or (after[at].running is none) == (state.running is none)
+  }
+}
+
+spec fn same_pending(before: [ItemState], after: [ItemState], except: Member?) -> Bool {
+  after.size == before.size and every at, state in before {
+    (except is some(changed) and at == changed)
+      or (after[at].pending is none) == (state.pending is none)
+  }
+}
+
+// An item starts only if it's pending and not running, which uses up its pending run. It's then
+// running until it finishes, and no other event changes whether an item is pending or running.
+spec fn accounts_for(event: Event?, before: [ItemState], after: [ItemState]) -> Bool {
+  match event {
+    some(:started(run)) => {
+      at = run.item.index
+      same_running(before, after, except: at)
+        and same_pending(before, after, except: at)
+        and at < before.size
+        and before[at].pending is not none
+        and before[at].running is none
+        and after[at].pending is none
+        and after[at].running is not none
+    }
+    some(:finished(run)) => {
+      at = run.item.index
+      same_running(before, after, except: at)
+        and same_pending(before, after, except: none)
+        and at < before.size
+        and before[at].running is not none
+        and after[at].running is none
+    }
+    else => same_running(before, after, except: none) and same_pending(before, after, except: none)
+  }
 }
