@@ -99,6 +99,13 @@ pub type Pool {
   awake: Line = Line.new(),
   asleep: Line = Line.new(),
 }
+  // A flush can trust the counts, and a later submission never joins a generation that it closed.
+  claim every pub method {
+    if (old self).counts_agree() { @counts_agree() }
+  }
+  claim every pub method {
+    every queue in 0..old @queues.size { @current(queue) >= (old self).current(queue) }
+  }
 
 // Each of a queue's runs needs one of its slots, from when it leaves the backlog until it finishes.
 type QueueState {
@@ -137,6 +144,8 @@ type Running {
 
 // A pool starts with one worker. Any but the last retires once it has been idle for `idle_timeout`.
 pub fn Pool.new(idle_timeout: Span = 5m) -> Pool {
+  claim result.counts_agree()
+
   Pool { workers: Workers.new(idle_timeout.micros()) }
 }
 
@@ -183,6 +192,11 @@ pub fn Pool.submit(edit self, item: Item, queue: Queue) -> ignorable Bool fails 
     @is_pending(item) and result == not (old self).is_pending(item)
   }
 
+  claim if succeeds and result {
+    @items[item.index].pending is some(pending)
+      and pending.submission.is_in(queue.index, @current(queue.index))
+  }
+
   claim fails == (old self).refuses(item, queue)
   claim same_running(old @items, @items, except: none)
     and same_pending(old @items, @items, except: item.index)
@@ -202,6 +216,20 @@ pub fn Pool.submit(edit self, item: Item, queue: Queue) -> ignorable Bool fails 
 
 // Returns a ticket that's done once every run submitted to the queue so far has finished.
 pub fn Pool.flush(edit self, queue: Queue) -> Ticket {
+  claim identical(@items, old @items)
+  claim result.goal is :drained(flushed, boundary)
+    and flushed == queue
+    and boundary == @current(queue.index)
+
+  // Every run that the queue has now is below the boundary.
+  claim if (old self).counts_agree() {
+    every state in @items {
+      every generation: Generation {
+        if state.runs_in(queue.index, generation) > 0 { generation < @current(queue.index) }
+      }
+    }
+  }
+
   Ticket { goal: :drained(queue, @queues[queue.index].generations.close()) }
 }
 
@@ -228,6 +256,15 @@ pub fn Pool.cancel(edit self, item: Item) -> Cancellation {
 }
 
 pub fn Pool.is_done(self, ticket: Ticket) -> Bool {
+  // A flush is done exactly when no run below its boundary is pending or running.
+  claim if ticket.goal is :drained(queue, boundary)
+      and @counts_agree()
+      and boundary <= @current(queue.index) {
+    result == every state in @items {
+      every generation in 0..boundary { state.runs_in(queue.index, generation) == 0 }
+    }
+  }
+
   match ticket.goal {
     :drained(queue, boundary) => @queues[queue.index].generations.has_drained(boundary)
     :stopped(index, number) => @items[index].running?.submission.number != number
@@ -240,6 +277,8 @@ pub fn Pool.wait(edit self, ticket: Ticket) fails OutOfTime {
   claim if succeeds { @is_done(ticket) }
 
   while not @is_done(ticket) {
+    invariant if (old self).counts_agree() { @counts_agree() }
+
     if @next_event() is none { fail OutOfTime {} }
   }
 }
@@ -261,6 +300,7 @@ pub fn Pool.next_event(edit self, until: Duration? = none) -> Event? {
   }
 
   loop {
+    invariant if (old self).counts_agree() { @counts_agree() }
     invariant accounts_for(none, old @items, @items)
     invariant identical(@workers, old @workers) and @memory == old @memory
     invariant if old @cpu is :held(_) { @cpu is :held(_) }
@@ -273,7 +313,9 @@ pub fn Pool.next_event(edit self, until: Duration? = none) -> Event? {
 // Lets some time pass.
 pub fn Pool.advance(edit self, span: Span) {
   until = @now() + span
-  while @next_event(until) is not none {}
+  while @next_event(until) is not none {
+    invariant if (old self).counts_agree() { @counts_agree() }
+  }
 }
 
 // The simulated time since the pool was made.
@@ -306,18 +348,18 @@ spec fn Pool.is_canceling(self, item: Item) -> Bool {
   @items.get(item.index)?.running is some(running) and running.is_canceled
 }
 
-// No item has begun or ceased to be running, apart from `except`.
+// Each item but `except` is running the same submission as before, or still running none.
 spec fn same_running(before: [ItemState], after: [ItemState], except: Member?) -> Bool {
   after.size == before.size and every at, state in before {
     (except is some(changed) and at == changed)
-      or (after[at].running is none) == (state.running is none)
+      or after[at].running?.submission == state.running?.submission
   }
 }
 
 spec fn same_pending(before: [ItemState], after: [ItemState], except: Member?) -> Bool {
   after.size == before.size and every at, state in before {
     (except is some(changed) and at == changed)
-      or (after[at].pending is none) == (state.pending is none)
+      or after[at].pending?.submission == state.pending?.submission
   }
 }
 
@@ -333,7 +375,7 @@ spec fn accounts_for(event: Event?, before: [ItemState], after: [ItemState]) -> 
         and before[at].pending is not none
         and before[at].running is none
         and after[at].pending is none
-        and after[at].running is not none
+        and after[at].running?.submission == before[at].pending?.submission
     }
     some(:finished(run)) => {
       at = run.item.index
@@ -345,4 +387,30 @@ spec fn accounts_for(event: Event?, before: [ItemState], after: [ItemState]) -> 
     }
     else => same_running(before, after, except: none) and same_pending(before, after, except: none)
   }
+}
+
+// Each generation's count is the number of runs in it that are pending or running.
+spec fn Pool.counts_agree(self) -> Bool {
+  every queue: Int {
+    every generation: Generation {
+      @counted(queue, generation) == @items.sum(state => state.runs_in(queue, generation))
+    }
+  }
+}
+
+spec fn Pool.current(self, queue: Int) -> Int {
+  if @queues.get(queue) is some(state) { state.generations.current() } else { 0 }
+}
+
+spec fn Pool.counted(self, queue: Int, generation: Int) -> Int {
+  if @queues.get(queue) is some(state) { state.generations.runs_in(generation) } else { 0 }
+}
+
+spec fn ItemState.runs_in(self, queue: Int, generation: Int) -> Int {
+  (if @pending is some(pending) and pending.submission.is_in(queue, generation) { 1 } else { 0 })
+    + if @running is some(running) and running.submission.is_in(queue, generation) { 1 } else { 0 }
+}
+
+spec fn Submission.is_in(self, queue: Int, generation: Int) -> Bool {
+  @queue.index == queue and @generation == generation
 }

@@ -16,6 +16,9 @@ type Source = idle | new | rescuer
 
 // Does the next thing that's due at the present time, if there is one.
 fn Pool.act(edit self) -> Event? {
+  claim accounts_for(result, old @items, @items)
+  claim if (old self).counts_agree() { @counts_agree() }
+
   if @cpu is :held(holder) and @take_steps(holder) is some(event) { return event }
   @wake_sleepers()
   if @start_or_grow() is some(event) { return event }
@@ -28,6 +31,8 @@ fn Pool.act(edit self) -> Event? {
 // Moves the clock on to when something is next due, or else to `until`, and says whether something
 // is.
 fn Pool.pass_time(edit self, until: Duration?) -> Bool {
+  claim if (old self).counts_agree() { @counts_agree() }
+
   var due = @workers.next_retirement() else Int.max_value()
   if @asleep.first() is some(sleeper) { due = min(due, @running_links.key(sleeper)) }
   if @cpu is :held(holder) { due = min(due, @time + @running(holder).compute_left) }
@@ -62,6 +67,8 @@ fn Pool.take_steps(edit self, holder: Member) -> Event? {
 }
 
 fn Pool.finish(edit self, index: Member) -> Run {
+  claim if (old self).counts_agree() { @counts_agree() }
+
   run = @run_of(index)
   @queues[run.queue.index].generations.leave(@running(index).submission.generation)
   @items[index].running = none
@@ -134,6 +141,9 @@ fn first_startable(edit line: Line, edit links: Links, edit items: [ItemState]) 
 }
 
 fn Pool.start(edit self, index: Member, worker: Worker) -> Run {
+  proved require @items.get(index)?.running is none
+  claim if (old self).counts_agree() { @counts_agree() }
+
   pending = @items[index].pending.take() else panic("only a pending item is in line")
   @pending_links.leave(edit @ready[@lane_of(pending.submission)], index)
   @items[index].running = Running { submission: pending.submission, worker }
