@@ -14,3 +14,14 @@
 5. At the moment when a cancellation is done, the item is neither pending nor running, so a driver can free what it uses.
 6. The pool adds a worker only when the running one has blocked, and urgent work gets done even if no worker can be added.
 7. Submitting allocates nothing.
+
+## Other rules
+- A flush can be held up by later work in just two ways, since no worker may start until the running one blocks. Memory may have run out, so that an earlier run had to wait for a worker. Or a later cancellation may free a queue's slot while a later run is computing.
+- The rescuer is used only while memory is exhausted and no other worker is idle. It takes urgent runs one at a time, earliest first, and keeps a run until it finishes, even through a sleep. It isn't in `worker_count`.
+- An urgent queue has no priority over an ordinary one while there are workers to be had.
+- A run that's waiting for its item's previous run counts against its queue's limit. In an ordered queue, nothing passes it, and in any other, later items may.
+- Work goes to the worker that went idle last. Workers are numbered from 1, and a number is never used again.
+- A worker that's needed at the moment when it would retire gets the work.
+- A sleep of no length still blocks, and a run needs the CPU to finish after its last sleep.
+- The clock counts microseconds, never goes back, and ends at the longest Duration, about 36,000 years. What's due after that never happens, and `wait` fails with `OutOfTime`.
+- Queues last as long as their pool.

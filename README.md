@@ -1,3 +1,67 @@
 # workpools
+A kernel work queue, with simulated workers, one simulated CPU and a simulated clock. Drivers submit items, made of steps of computing and sleeping, to ordered or concurrent queues. The queues share a pool that adds a worker only when the running one blocks, and retires those that stay idle. If memory runs out, a reserved worker serves the urgent queues.
 
-A simulated kernel work queue, as a Stet package. SPEC.md says what it's for.
+Add it to a project with `stet add DIR kernel/workpools`, where DIR is this folder.
+
+```stet
+import kernel/workpools { Pool }
+
+fn main() {
+  var pool = Pool.new()
+  queue = pool.add_queue(:concurrent)
+  read_disk = pool.add_item([:compute(1ms), :sleep(8ms), :compute(1ms)])
+  checksum = pool.add_item([:compute(3ms)])
+
+  pool.submit(read_disk, queue)
+  pool.submit(read_disk, queue)  // It's already pending, so it will run once.
+  pool.submit(checksum, queue)  // This gets a second worker when read_disk sleeps.
+
+  pool.wait(pool.flush(queue))
+  Console.print("{pool.now()}, {pool.worker_count()} workers")  // 10ms, 2 workers
+}
+```
+
+demo/main.stet prints a longer story, with a rescue and a cancellation. Run it with `stet run demo/main.stet`.
+
+## The calls
+| Call | What it does |
+|-|-|
+| `Pool.new(idle_timeout: 5m)` | Makes a pool with one worker. Any worker but the last retires after idling that long. |
+| `add_queue(concurrency, is_urgent: false)` | Adds a queue that's `:ordered` (one run at a time), `:concurrent` or `:up_to(n)`. |
+| `add_item(steps)` | Adds an item, which takes its `:compute(span)` and `:sleep(span)` steps each time it runs. |
+| `submit(item, queue)` | Asks for a run, and returns false if one was already pending. A running item gets another run afterward. It fails if the item is pending on another queue, or is being canceled. |
+| `flush(queue)` | Returns a ticket that's done once the queue's runs so far have finished or been canceled. |
+| `cancel(item)` | Drops the item's pending run. A run that has started is left to finish, and the item can't be submitted until it has. Returns `was_pending`, and a `ticket` that's done when the item is idle. |
+| `remove_item(item)` | Frees an item. It fails if the item is pending or running. |
+| `is_done(ticket)`, `wait(ticket)` | Tests a ticket, or runs until it's done. |
+| `advance(span)` | Lets time pass. |
+| `next_event(until)` | Runs until a run starts, sleeps, resumes or finishes, or a worker is added or retires, and returns that event. You can make any call between events. |
+| `set_memory(memory)` | Says whether memory is `:available` or `:exhausted`. While it's exhausted, no worker can be added. |
+| `now()`, `is_pending(item)`, `is_running(item)`, `worker_count()`, `idle_worker_count()` | Read the pool's state. |
+
+Nothing runs except in `wait`, `advance` and `next_event`, and the same calls always give the same events. The CPU goes to the earliest submission that can use it, so a worker that wakes takes it from a later one. NOTES.md has the finer rules.
+
+`submit`, `flush` and `is_done` take constant time (amortized for `flush`). A cancellation or an event takes logarithmic time at worst, amortized. In test/scale.stet, submitting and running an item takes about 50 to 100 ns, or about 2 µs with a million workers asleep for random times.
+
+## What's proved
+- An item never runs alongside itself. It starts only if it's pending and not running, and starting uses up its pending run.
+- Submitting a pending item changes nothing. Any other submission makes the item pending, unless it's being canceled.
+- A flush's ticket is done exactly when none of the runs submitted to its queue before it is still pending or running. This is proved in parts: each run keeps its generation, the generations' counts stay right, and a flush's boundary falls between the earlier runs and the later ones.
+- `cancel` leaves the item with no pending run. If it's running, the ticket isn't done yet, and the item is marked so that `submit` refuses it.
+- A worker is added only if memory is available, no worker is idle and none has the CPU.
+- `submit` and `cancel` never allocate. The compiler checks this.
+
+The proofs are about calls that return.
+
+## What's only tested
+- That ordered queues start their items in submission order, and that limits are kept.
+- That every accepted submission does run, and that urgent work gets done with no memory.
+- That the item is still idle when a cancellation's ticket becomes done.
+- That the pool grows only after a block, that idle workers retire, and when each thing happens.
+- That later submissions don't delay a flush at all, if memory hasn't run out.
+- The linked heaps in core/lines.stet, which choose the next run.
+
+Random workloads are compared, event for event, with a plain version in tests/model.tests, and tests/rules.tests watches them for each broken rule.
+
+## What's checked at run time
+A negative span, a limit below 1 or a removed item's handle is a panic. So is an item past the 4,294,967,295th at once. Nothing ties a handle or a ticket to its pool, so use each only with the pool that it came from.
