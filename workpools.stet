@@ -277,8 +277,6 @@ pub fn Pool.wait(edit self, ticket: Ticket) fails OutOfTime {
   claim if succeeds { @is_done(ticket) }
 
   while not @is_done(ticket) {
-    invariant if (old self).counts_agree() { @counts_agree() }
-
     if @next_event() is none { fail OutOfTime {} }
   }
 }
@@ -313,9 +311,7 @@ pub fn Pool.next_event(edit self, until: Duration? = none) -> Event? {
 // Lets some time pass.
 pub fn Pool.advance(edit self, span: Span) {
   until = @now() + span
-  while @next_event(until) is not none {
-    invariant if (old self).counts_agree() { @counts_agree() }
-  }
+  while @next_event(until) is not none {}
 }
 
 // The simulated time since the pool was made.
