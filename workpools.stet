@@ -94,10 +94,10 @@ pub type Pool {
   cpu: Cpu = :free,
   submission_count: Int = 0,
   pending_links: Links = Links.new(),
-  ready: [Line; 2] = [Line.new(); 2],
+  ready: [Line; 2] = [Line.new(proof_only(ready_name(0))), Line.new(proof_only(ready_name(1)))],
   running_links: Links = Links.new(),
-  awake: Line = Line.new(),
-  asleep: Line = Line.new(),
+  awake: Line = Line.new(proof_only(awake_name)),
+  asleep: Line = Line.new(proof_only(asleep_name)),
 }
   // A flush can trust the counts, and a later submission never joins a generation that it closed.
   claim every pub method {
@@ -111,7 +111,7 @@ pub type Pool {
 type QueueState {
   lane: Lane,
   free_slots: Int,
-  backlog: Line = Line.new(),
+  backlog: Line,
   generations: Generations = Generations.new(),
 }
 
@@ -157,7 +157,8 @@ pub fn Pool.add_queue(edit self, concurrency: Concurrency, is_urgent: Bool = fal
     :up_to(limit) => limit
   }
 
-  @queues.push(QueueState { lane: if is_urgent { :urgent } else { :ordinary }, free_slots })
+  lane: Lane = if is_urgent { :urgent } else { :ordinary }
+  @queues.push(QueueState { lane, free_slots, backlog: Line.new(proof_only(@queues.size)) })
   Queue { index: u32(@queues.size - 1) }
 }
 
@@ -334,6 +335,12 @@ fn Pool.state(self, item: Item) -> edit ItemState {
 }
 
 // The claims above are written in terms of these definitions, which are never compiled.
+
+// A backlog is named by its queue's position.
+spec fn ready_name(lane: Int) -> Int { -1 - lane }
+
+const awake_name = 0
+const asleep_name = 1
 
 spec fn Pool.refuses(self, item: Item, queue: Queue) -> Bool {
   pending = @items.get(item.index)?.pending else return @is_canceling(item)

@@ -7,7 +7,7 @@ fn links_for(member_count: Size) -> Links {
 }
 
 test "members that join in order form a chain" {
-  var links = links_for(100), line = Line.new()
+  var links = links_for(100), line = Line.new(proof_only(0))
   for member in 0..100 { links.join(edit line, u32(member), member) }
   for member in 0..100 {
     expect line.first() == u32(member) and links.nodes[member].sibling == nobody
@@ -19,7 +19,8 @@ test "members that join in order form a chain" {
 
 test "two lines that share their links each agree with a Map" (seed: u64) {
   var rng = random.new(seed), links = links_for(40)
-  var lines = [Line.new(), Line.new()], keys = [Map<Member, Int>(), Map<Member, Int>()]
+  var lines = [Line.new(proof_only(0)), Line.new(proof_only(1))]
+  var keys = [Map<Member, Int>(), Map<Member, Int>()]
   for turn in 0..400 {
     side = rng.below(2)
     anyone = u32(rng.below(40))
