@@ -6,10 +6,10 @@
 
 pub module
 
-part core/scheduler
+part core/scheduler, core/terms, core/soundness
 
 import ./core/generations { Generation, Generations }
-import ./core/lines { Line, Links, Member }
+import ./core/lines { Line, Links, Member, first_is_lowest }
 import ./core/workers { Workers }
 
 pub type Span = Duration where it >= 0s
@@ -81,72 +81,19 @@ OutOfTime is Shown {
   fn text(self) -> Text { "the work wouldn't finish before the simulated clock ends" }
 }
 
-// `time` is in microseconds. An item can be pending and running at once, so it has two sets of
-// links: one for `ready` and the backlogs, and one for `awake` and `asleep`. `asleep` is ordered by
-// waking time, and the other lines by submission number.
-pub type Pool {
-  items: List<ItemState> = [],
-  vacant: List<Member> = [],
-  queues: List<QueueState> = [],
-  workers: Workers,
-  memory: Memory = :available,
-  time: Int = 0,
-  cpu: Cpu = :free,
-  submission_count: Int = 0,
-  pending_links: Links = Links.new(),
-  ready: [Line; 2] = [Line.new(proof_only(ready_name(0))), Line.new(proof_only(ready_name(1)))],
-  running_links: Links = Links.new(),
-  awake: Line = Line.new(proof_only(awake_name)),
-  asleep: Line = Line.new(proof_only(asleep_name)),
-}
-  // A flush can trust the counts, and a later submission never joins a generation that it closed.
+// The scheduler's helpers pass through states that break these claims, so they're made here.
+pub type Pool { scheduler: Scheduler }
+  claim @scheduler.is_sound()
+  // A later submission never joins a generation that a flush has closed.
   claim every pub method {
-    if (old self).counts_agree() { @counts_agree() }
+    every queue in 0..old @scheduler.queues.size {
+      @scheduler.current(queue) >= (old @scheduler).current(queue)
+    }
   }
-  claim every pub method {
-    every queue in 0..old @queues.size { @current(queue) >= (old self).current(queue) }
-  }
-
-// Each of a queue's runs needs one of its slots, from when it leaves the backlog until it finishes.
-type QueueState {
-  lane: Lane,
-  free_slots: Int,
-  backlog: Line,
-  generations: Generations = Generations.new(),
-}
-
-// Each lane has a line in `ready`, so that the rescuer can find urgent work without a search.
-type Lane = ordinary | urgent
-
-// `serial` counts the items that were removed from this position, so their handles don't match.
-type ItemState {
-  serial: Int = 0,
-  steps: List<Step>,
-  pending: Pending? = none,
-  running: Running? = none,
-}
-
-type Submission { number: Int, queue: Queue, generation: Generation }
-
-type Pending { submission: Submission, place: Place }
-
-// A parked run is in no line. Its turn came while its item was still running. It keeps its slot, so
-// that nothing passes it in an ordered queue.
-type Place = backlog | ready | parked
-
-type Running {
-  submission: Submission,
-  worker: Worker,
-  next_step: Size = 0,
-  compute_left: Int = 0,
-  is_canceled: Bool = false,
-}
 
 // A pool starts with one worker. Any but the last retires once it has been idle for `idle_timeout`.
 pub fn Pool.new(idle_timeout: Span = 5m) -> Pool {
-  claim result.counts_agree()
-
-  Pool { workers: Workers.new(idle_timeout.micros()) }
+  Pool { scheduler: Scheduler { workers: Workers.new(idle_timeout.micros()) } }
 }
 
 // An urgent queue keeps going when memory is exhausted, and has no other privilege.
@@ -158,30 +105,35 @@ pub fn Pool.add_queue(edit self, concurrency: Concurrency, is_urgent: Bool = fal
   }
 
   lane: Lane = if is_urgent { :urgent } else { :ordinary }
-  @queues.push(QueueState { lane, free_slots, backlog: Line.new(proof_only(@queues.size)) })
-  Queue { index: u32(@queues.size - 1) }
+  @scheduler.queues.push(QueueState {
+    lane,
+    free_slots,
+    backlog: Line.new(proof_only(@scheduler.queues.size)),
+  })
+
+  Queue { index: u32(@scheduler.queues.size - 1) }
 }
 
 // Adds an item that takes these steps each time it runs. This allocates all that `submit` will
 // need.
 pub fn Pool.add_item(edit self, take steps: List<Step>) -> Item {
-  if @vacant.pop() is some(index) {
-    @items[index].steps = steps
-    return Item { index, serial: @items[index].serial }
+  if @scheduler.vacant.pop() is some(index) {
+    @scheduler.items[index].steps = steps
+    return Item { index, serial: @scheduler.items[index].serial }
   }
 
-  @pending_links.add_member()
-  @running_links.add_member()
-  @items.push(ItemState { steps })
-  Item { index: u32(@items.size - 1), serial: 0 }
+  @scheduler.pending_links.add_member()
+  @scheduler.running_links.add_member()
+  @scheduler.items.push(ItemState { steps })
+  Item { index: u32(@scheduler.items.size - 1), serial: 0 }
 }
 
 // Frees an idle item. To make it idle, cancel it and wait. Using its handle afterward is a panic.
 pub fn Pool.remove_item(edit self, item: Item) fails StillBusy {
   if @is_pending(item) or @is_running(item) { fail StillBusy {} }
-  @items[item.index].serial += 1
-  @items[item.index].steps = []
-  @vacant.push(item.index)
+  @scheduler.items[item.index].serial += 1
+  @scheduler.items[item.index].steps = []
+  @scheduler.vacant.push(item.index)
 }
 
 // Asks for one run of an item. Returns false if it was already pending, since that run will do. An
@@ -194,44 +146,42 @@ pub fn Pool.submit(edit self, item: Item, queue: Queue) -> ignorable Bool fails 
   }
 
   claim if succeeds and result {
-    @items[item.index].pending is some(pending)
-      and pending.submission.is_in(queue.index, @current(queue.index))
+    @scheduler.items[item.index].pending is some(pending)
+      and pending.submission.is_in(queue.index, @scheduler.current(queue.index))
   }
 
-  claim fails == (old self).refuses(item, queue)
-  claim same_running(old @items, @items, except: none)
-    and same_pending(old @items, @items, except: item.index)
+  claim fails == (old @scheduler).refuses(item, queue)
+  claim same_running(old @scheduler.items, @scheduler.items, except: none)
+    and same_pending(old @scheduler.items, @scheduler.items, except: item.index)
 
-  if @state(item).pending is some(pending) {
+  if @scheduler.state(item).pending is some(pending) {
     if pending.submission.queue == queue { return false }
     fail :pending_elsewhere(pending.submission.queue)
   }
 
-  if @state(item).running is some(running) and running.is_canceled { fail :being_canceled }
+  if @scheduler.state(item).running is some(running) and running.is_canceled {
+    fail :being_canceled
+  }
 
-  generation = @queues[queue.index].generations.enter()
-  @submission_count += 1
-  @enqueue(item.index, Submission { number: @submission_count, queue, generation })
+  @scheduler.enqueue(item.index, queue)
   true
 }
 
 // Returns a ticket that's done once every run submitted to the queue so far has finished.
 pub fn Pool.flush(edit self, queue: Queue) -> Ticket {
-  claim identical(@items, old @items)
+  claim identical(@scheduler.items, old @scheduler.items)
   claim result.goal is :drained(flushed, boundary)
     and flushed == queue
-    and boundary == @current(queue.index)
+    and boundary == @scheduler.current(queue.index)
 
   // Every run that the queue has now is below the boundary.
-  claim if (old self).counts_agree() {
-    every state in @items {
-      every generation: Generation {
-        if state.runs_in(queue.index, generation) > 0 { generation < @current(queue.index) }
-      }
+  claim every state in @scheduler.items {
+    every generation: Generation {
+      if state.runs_in(queue.index, generation) > 0 { generation < @scheduler.current(queue.index) }
     }
   }
 
-  Ticket { goal: :drained(queue, @queues[queue.index].generations.close()) }
+  Ticket { goal: :drained(queue, @scheduler.queues[queue.index].generations.close()) }
 }
 
 // Drops an item's pending run. A run that has started is left to finish, and until it has, the item
@@ -240,13 +190,13 @@ pub fn Pool.cancel(edit self, item: Item) -> Cancellation {
   claim never allocates
   claim not @is_pending(item) and result.was_pending == (old self).is_pending(item)
   claim @is_done(result.ticket) == not @is_running(item)
-  claim @is_canceling(item) == @is_running(item)
-  claim same_running(old @items, @items, except: none)
-    and same_pending(old @items, @items, except: item.index)
+  claim @scheduler.is_canceling(item) == @is_running(item)
+  claim same_running(old @scheduler.items, @scheduler.items, except: none)
+    and same_pending(old @scheduler.items, @scheduler.items, except: item.index)
 
   was_pending = @is_pending(item)
-  if was_pending { @withdraw(item.index) }
-  edit running = @state(item).running
+  if was_pending { @scheduler.withdraw(item.index) }
+  edit running = @scheduler.state(item).running
     else return Cancellation { was_pending, ticket: Ticket { goal: :nothing } }
 
   running.is_canceled = true
@@ -259,16 +209,15 @@ pub fn Pool.cancel(edit self, item: Item) -> Cancellation {
 pub fn Pool.is_done(self, ticket: Ticket) -> Bool {
   // A flush is done exactly when no run below its boundary is pending or running.
   claim if ticket.goal is :drained(queue, boundary)
-      and @counts_agree()
-      and boundary <= @current(queue.index) {
-    result == every state in @items {
+      and boundary <= @scheduler.current(queue.index) {
+    result == every state in @scheduler.items {
       every generation in 0..boundary { state.runs_in(queue.index, generation) == 0 }
     }
   }
 
   match ticket.goal {
-    :drained(queue, boundary) => @queues[queue.index].generations.has_drained(boundary)
-    :stopped(index, number) => @items[index].running?.submission.number != number
+    :drained(queue, boundary) => @scheduler.queues[queue.index].generations.has_drained(boundary)
+    :stopped(index, number) => @scheduler.items[index].running?.submission.number != number
     :nothing => true
   }
 }
@@ -282,30 +231,31 @@ pub fn Pool.wait(edit self, ticket: Ticket) fails OutOfTime {
   }
 }
 
-pub fn Pool.set_memory(edit self, memory: Memory) { @memory = memory }
+pub fn Pool.set_memory(edit self, memory: Memory) { @scheduler.memory = memory }
 
 // Runs until something happens, and returns it. If nothing will by the time `until`, it moves the
 // clock on to that time and returns none. With no `until`, it returns none once nothing ever will.
 pub fn Pool.next_event(edit self, until: Duration? = none) -> Event? {
-  claim accounts_for(result, old @items, @items)
+  claim accounts_for(result, old @scheduler.items, @scheduler.items)
 
   // The pool grows by one worker at a time, and only if it has none that's running or idle.
   claim if @worker_count() > (old self).worker_count() {
     result is some(:worker_added(_))
       and @worker_count() == (old self).worker_count() + 1
-      and old @cpu is not :held(_)
+      and old @scheduler.cpu is not :held(_)
       and (old self).idle_worker_count() == 0
-      and @memory == :available
+      and @scheduler.memory == :available
   }
 
   loop {
-    invariant if (old self).counts_agree() { @counts_agree() }
-    invariant accounts_for(none, old @items, @items)
-    invariant identical(@workers, old @workers) and @memory == old @memory
-    invariant if old @cpu is :held(_) { @cpu is :held(_) }
+    invariant @scheduler.is_sound()
+    invariant accounts_for(none, old @scheduler.items, @scheduler.items)
+    invariant identical(@scheduler.workers, old @scheduler.workers)
+      and @scheduler.memory == old @scheduler.memory
+    invariant if old @scheduler.cpu is :held(_) { @scheduler.cpu is :held(_) }
 
-    if @act() is some(event) { return event }
-    if not @pass_time(until) { return none }
+    if @scheduler.act() is some(event) { return event }
+    if not @scheduler.pass_time(until) { return none }
   }
 }
 
@@ -316,104 +266,15 @@ pub fn Pool.advance(edit self, span: Span) {
 }
 
 // The simulated time since the pool was made.
-pub fn Pool.now(self) -> Duration { @time * 1us }
+pub fn Pool.now(self) -> Duration { @scheduler.time * 1us }
 
 // Whether an item has a run that's yet to start.
-pub fn Pool.is_pending(self, item: Item) -> Bool { @state(item).pending is not none }
+pub fn Pool.is_pending(self, item: Item) -> Bool { @scheduler.state(item).pending is not none }
 
 // Whether an item has a run that has started and not finished, even if it's asleep.
-pub fn Pool.is_running(self, item: Item) -> Bool { @state(item).running is not none }
+pub fn Pool.is_running(self, item: Item) -> Bool { @scheduler.state(item).running is not none }
 
 // Neither of these counts the rescuer.
-pub fn Pool.worker_count(self) -> Size { @workers.count }
+pub fn Pool.worker_count(self) -> Size { @scheduler.workers.count }
 
-pub fn Pool.idle_worker_count(self) -> Size { @workers.idle_count() }
-
-fn Pool.state(self, item: Item) -> edit ItemState {
-  if @items[item.index].serial != item.serial { panic("the item has been removed") }
-  @items[item.index]
-}
-
-// The claims above are written in terms of these definitions, which are never compiled.
-
-// A backlog is named by its queue's position.
-spec fn ready_name(lane: Int) -> Int { -1 - lane }
-
-const awake_name = 0
-const asleep_name = 1
-
-spec fn Pool.refuses(self, item: Item, queue: Queue) -> Bool {
-  pending = @items.get(item.index)?.pending else return @is_canceling(item)
-  pending.submission.queue != queue
-}
-
-spec fn Pool.is_canceling(self, item: Item) -> Bool {
-  @items.get(item.index)?.running is some(running) and running.is_canceled
-}
-
-// Each item but `except` is running the same submission as before, or still running none.
-spec fn same_running(before: [ItemState], after: [ItemState], except: Member?) -> Bool {
-  after.size == before.size and every at, state in before {
-    (except is some(changed) and at == changed)
-      or after[at].running?.submission == state.running?.submission
-  }
-}
-
-spec fn same_pending(before: [ItemState], after: [ItemState], except: Member?) -> Bool {
-  after.size == before.size and every at, state in before {
-    (except is some(changed) and at == changed)
-      or after[at].pending?.submission == state.pending?.submission
-  }
-}
-
-// An item starts only if it's pending and not running, which uses up its pending run. It's then
-// running until it finishes, and no other event changes whether an item is pending or running.
-spec fn accounts_for(event: Event?, before: [ItemState], after: [ItemState]) -> Bool {
-  match event {
-    some(:started(run)) => {
-      at = run.item.index
-      same_running(before, after, except: at)
-        and same_pending(before, after, except: at)
-        and at < before.size
-        and before[at].pending is not none
-        and before[at].running is none
-        and after[at].pending is none
-        and after[at].running?.submission == before[at].pending?.submission
-    }
-    some(:finished(run)) => {
-      at = run.item.index
-      same_running(before, after, except: at)
-        and same_pending(before, after, except: none)
-        and at < before.size
-        and before[at].running is not none
-        and after[at].running is none
-    }
-    else => same_running(before, after, except: none) and same_pending(before, after, except: none)
-  }
-}
-
-// Each generation's count is the number of runs in it that are pending or running.
-spec fn Pool.counts_agree(self) -> Bool {
-  every queue: Int {
-    every generation: Generation {
-      @counted(queue, generation) == @items.sum(state => state.runs_in(queue, generation))
-    }
-  }
-}
-
-spec fn Pool.current(self, queue: Int) -> Int {
-  if @queues.get(queue) is some(state) { state.generations.current() } else { 0 }
-}
-
-spec fn Pool.counted(self, queue: Int, generation: Int) -> Int {
-  if @queues.get(queue) is some(state) { state.generations.runs_in(generation) } else { 0 }
-}
-
-spec fn ItemState.runs_in(self, queue: Int, generation: Int) -> Int {
-  (if @pending is some(pending) and pending.submission.is_in(queue, generation) { 1 } else { 0 })
-    + if @running is some(running) and running.submission.is_in(queue, generation) { 1 } else { 0 }
-}
-
-spec fn Submission.is_in(self, queue: Int, generation: Int) -> Bool {
-  @queue.index == queue and @generation == generation
-}
+pub fn Pool.idle_worker_count(self) -> Size { @scheduler.workers.idle_count() }

@@ -8,6 +8,60 @@ part of workpools
 // The longest Duration, in microseconds. What's due after this never happens.
 const end_of_time = 1 << 60
 
+// `time` is in microseconds. An item can be pending and running at once, so it has two sets of
+// links: one for `ready` and the backlogs, and one for `awake` and `asleep`. `asleep` is ordered by
+// waking time, and the other lines by submission number.
+type Scheduler {
+  items: List<ItemState> = [],
+  vacant: List<Member> = [],
+  queues: List<QueueState> = [],
+  workers: Workers,
+  memory: Memory = :available,
+  time: Int = 0,
+  cpu: Cpu = :free,
+  submission_count: Int = 0,
+  pending_links: Links = Links.new(),
+  ready: [Line; 2] = [Line.new(proof_only(ready_name(0))), Line.new(proof_only(ready_name(1)))],
+  running_links: Links = Links.new(),
+  awake: Line = Line.new(proof_only(awake_name)),
+  asleep: Line = Line.new(proof_only(asleep_name)),
+}
+
+// Each of a queue's runs needs one of its slots, from when it leaves the backlog until it finishes.
+type QueueState {
+  lane: Lane,
+  free_slots: Int,
+  backlog: Line,
+  generations: Generations = Generations.new(),
+}
+
+// Each lane has a line in `ready`, so that the rescuer can find urgent work without a search.
+type Lane = ordinary | urgent
+
+// `serial` counts the items that were removed from this position, so their handles don't match.
+type ItemState {
+  serial: Int = 0,
+  steps: List<Step>,
+  pending: Pending? = none,
+  running: Running? = none,
+}
+
+type Submission { number: Int, queue: Queue, generation: Generation }
+
+type Pending { submission: Submission, place: Place }
+
+// A parked run is in no line. Its turn came while its item was still running. It keeps its slot, so
+// that nothing passes it in an ordered queue.
+type Place = backlog | ready | parked
+
+type Running {
+  submission: Submission,
+  worker: Worker,
+  next_step: Size = 0,
+  compute_left: Int = 0,
+  is_canceled: Bool = false,
+}
+
 // Nobody holds the CPU if it's `free` or `blocked`. It's `blocked` if its last holder went to
 // sleep.
 type Cpu = held(Member) | free | blocked
@@ -15,9 +69,13 @@ type Cpu = held(Member) | free | blocked
 type Source = idle | new | rescuer
 
 // Does the next thing that's due at the present time, if there is one.
-fn Pool.act(edit self) -> Event? {
+fn Scheduler.act(edit self) -> Event? {
+  claim @time == old @time and @memory == old @memory
+  claim if result is none { identical(@workers, old @workers) }
+  claim if result is none and old @cpu is :held(_) { @cpu is :held(_) }
+  proved require @is_sound()
+  claim @is_sound()
   claim accounts_for(result, old @items, @items)
-  claim if (old self).counts_agree() { @counts_agree() }
 
   if @cpu is :held(holder) and @take_steps(holder) is some(event) { return event }
   @wake_sleepers()
@@ -30,8 +88,10 @@ fn Pool.act(edit self) -> Event? {
 
 // Moves the clock on to when something is next due, or else to `until`, and says whether something
 // is.
-fn Pool.pass_time(edit self, until: Duration?) -> Bool {
-  claim if (old self).counts_agree() { @counts_agree() }
+fn Scheduler.pass_time(edit self, until: Duration?) -> Bool {
+  proved require @is_sound()
+  claim @is_sound()
+  claim accounts_for(none, old @items, @items)
 
   var due = @workers.next_retirement() else Int.max_value()
   if @asleep.first() is some(sleeper) { due = min(due, @running_links.key(sleeper)) }
@@ -48,8 +108,14 @@ fn Pool.pass_time(edit self, until: Duration?) -> Bool {
 }
 
 // Takes the CPU's holder through its steps, until it has to compute, sleeps or finishes.
-fn Pool.take_steps(edit self, holder: Member) -> Event? {
+fn Scheduler.take_steps(edit self, holder: Member) -> Event? {
+  proved require @is_sound() and @cpu == :held(holder)
+  claim @is_sound()
+  claim accounts_for(result, old @items, @items)
+
   while @running(holder).compute_left == 0 {
+    invariant @is_sound() and @cpu == :held(holder) and accounts_for(none, old @items, @items)
+
     step =
       @items[holder].steps.get(@running(holder).next_step) else return :finished(@finish(holder))
     @running(holder).next_step += 1
@@ -66,8 +132,10 @@ fn Pool.take_steps(edit self, holder: Member) -> Event? {
   none
 }
 
-fn Pool.finish(edit self, index: Member) -> Run {
-  claim if (old self).counts_agree() { @counts_agree() }
+fn Scheduler.finish(edit self, index: Member) -> Run {
+  proved require @is_sound() and @cpu == :held(index)
+  claim @is_sound()
+  claim accounts_for(:finished(result), old @items, @items)
 
   run = @run_of(index)
   @queues[run.queue.index].generations.leave(@running(index).submission.generation)
@@ -82,15 +150,25 @@ fn Pool.finish(edit self, index: Member) -> Run {
   run
 }
 
-fn Pool.wake_sleepers(edit self) {
+fn Scheduler.wake_sleepers(edit self) {
+  proved require @is_sound()
+  claim @is_sound()
+
   while @asleep.first() is some(sleeper) and @running_links.key(sleeper) <= @time {
+    invariant @is_sound()
+
+    proof first_is_lowest(@running_links, @asleep)
     @running_links.leave(edit @asleep, sleeper)
     @make_awake(sleeper)
   }
 }
 
 // If a run that's ready should have the CPU next, starts it, or adds the worker that it needs.
-fn Pool.start_or_grow(edit self) -> Event? {
+fn Scheduler.start_or_grow(edit self) -> Event? {
+  proved require @is_sound()
+  claim @is_sound()
+  claim accounts_for(result, old @items, @items)
+
   source = try @worker_source()
   index = try @first_ready(is_urgent_only: source == :rescuer)
   if @awake.first() is some(rival) and @running_links.key(rival) < @pending_links.key(index) {
@@ -105,7 +183,7 @@ fn Pool.start_or_grow(edit self) -> Event? {
 }
 
 // Where the worker would come from if a run started now, or none if no run may start.
-fn Pool.worker_source(self) -> Source? {
+fn Scheduler.worker_source(self) -> Source? {
   if @cpu is :held(_) { return none }
   if @workers.idle_count() > 0 { return :idle }
   if @memory == :exhausted {
@@ -117,11 +195,15 @@ fn Pool.worker_source(self) -> Source? {
 }
 
 // Returns the item with the earliest submission that could start.
-fn Pool.first_ready(edit self, is_urgent_only: Bool) -> Member? {
-  urgent = first_startable(edit @ready[Int(Lane.urgent)], edit @pending_links, edit @items)
+fn Scheduler.first_ready(edit self, is_urgent_only: Bool) -> Member? {
+  proved require @is_sound()
+  claim @is_sound()
+  claim accounts_for(none, old @items, @items)
+  claim if result is some(index) { @is_startable(index) }
+
+  urgent = @first_startable(:urgent)
   if is_urgent_only { return urgent }
-  ordinary = first_startable(edit @ready[Int(Lane.ordinary)], edit @pending_links, edit @items)
-    else return urgent
+  ordinary = @first_startable(:ordinary) else return urgent
   if urgent is some(index) and @pending_links.key(index) < @pending_links.key(ordinary) {
     index
   } else {
@@ -129,20 +211,35 @@ fn Pool.first_ready(edit self, is_urgent_only: Bool) -> Member? {
   }
 }
 
-// Returns the first item in a line that isn't still running, and parks those ahead of it.
-fn first_startable(edit line: Line, edit links: Links, edit items: [ItemState]) -> Member? {
+// Returns the first item in a lane that isn't still running, and parks those ahead of it.
+fn Scheduler.first_startable(edit self, lane: Lane) -> Member? {
+  proved require @is_sound()
+  claim @is_sound()
+  claim accounts_for(none, old @items, @items)
+  claim if result is some(index) { @is_startable(index) }
+  claim every at in 0..@items.size {
+    if (old self).is_startable(at) { @is_startable(at) }
+  }
+
   loop {
-    index = try line.first()
-    if items[index].running is none { return index }
-    links.leave(edit line, index)
-    edit pending = items[index].pending else panic("only a pending item is in line")
+    invariant @is_sound() and accounts_for(none, old @items, @items)
+    invariant every at in 0..@items.size {
+      if (old self).is_startable(at) { @is_startable(at) }
+    }
+
+    proof first_is_lowest(@pending_links, @ready[Int(lane)])
+    index = try @ready[Int(lane)].first()
+    if @items[index].running is none { return index }
+    @pending_links.leave(edit @ready[Int(lane)], index)
+    edit pending = @items[index].pending else panic("only a pending item is in line")
     pending.place = :parked
   }
 }
 
-fn Pool.start(edit self, index: Member, worker: Worker) -> Run {
-  proved require @items.get(index)?.running is none
-  claim if (old self).counts_agree() { @counts_agree() }
+fn Scheduler.start(edit self, index: Member, worker: Worker) -> Run {
+  proved require @is_sound() and @is_startable(index) and @cpu is not :held(_)
+  claim @is_sound()
+  claim accounts_for(:started(result), old @items, @items)
 
   pending = @items[index].pending.take() else panic("only a pending item is in line")
   @pending_links.leave(edit @ready[@lane_of(pending.submission)], index)
@@ -152,7 +249,11 @@ fn Pool.start(edit self, index: Member, worker: Worker) -> Run {
 }
 
 // Gives the CPU to the earliest run that's awake, unless an earlier one holds it.
-fn Pool.resume(edit self) -> Event? {
+fn Scheduler.resume(edit self) -> Event? {
+  proved require @is_sound()
+  claim @is_sound()
+
+  proof first_is_lowest(@running_links, @awake)
   index = try @awake.first()
   if @cpu is :held(holder) {
     if @running(holder).submission.number < @running_links.key(index) { return none }
@@ -164,8 +265,15 @@ fn Pool.resume(edit self) -> Event? {
   :resumed(@run_of(index))
 }
 
-fn Pool.enqueue(edit self, index: Member, submission: Submission) {
-  edit queue = @queues[submission.queue.index]
+// Adds a pending run.
+fn Scheduler.enqueue(edit self, index: Member, to: Queue) {
+  proved require @is_sound() and @items.get(index) is some(state) and state.pending is none
+  claim @is_sound()
+
+  generation = @queues[to.index].generations.enter()
+  @submission_count += 1
+  submission = Submission { number: @submission_count, queue: to, generation }
+  edit queue = @queues[to.index]
   if queue.free_slots > 0 {
     queue.free_slots -= 1
     @make_ready(index, submission)
@@ -176,7 +284,13 @@ fn Pool.enqueue(edit self, index: Member, submission: Submission) {
 }
 
 // Takes back a pending run.
-fn Pool.withdraw(edit self, index: Member) {
+fn Scheduler.withdraw(edit self, index: Member) {
+  proved require @is_sound()
+  claim @is_sound()
+  claim same_running(old @items, @items, except: none)
+    and same_pending(old @items, @items, except: index)
+  claim @items[index].pending is none
+
   pending = @items[index].pending.take() else panic("the caller has seen that it's pending")
   queue = pending.submission.queue
   match pending.place {
@@ -190,8 +304,13 @@ fn Pool.withdraw(edit self, index: Member) {
 }
 
 // Hands a slot straight to the first run in the backlog, so no slot is free while a run waits.
-fn Pool.release_slot(edit self, queue: Queue) {
+fn Scheduler.release_slot(edit self, queue: Queue) {
+  proved require pending_in_line(@items, @queues, @ready, @pending_links)
+  claim pending_in_line(@items, @queues, @ready, @pending_links)
+  claim accounts_for(none, old @items, @items)
+
   edit state = @queues[queue.index]
+  proof first_is_lowest(@pending_links, state.backlog)
   if state.backlog.first() is some(index) {
     @pending_links.leave(edit state.backlog, index)
     pending = @items[index].pending else panic("only a pending item is in line")
@@ -201,22 +320,29 @@ fn Pool.release_slot(edit self, queue: Queue) {
   }
 }
 
-fn Pool.make_ready(edit self, index: Member, submission: Submission) {
+inline fn Scheduler.make_ready(edit self, index: Member, submission: Submission) {
   @items[index].pending = Pending { submission, place: :ready }
   @pending_links.join(edit @ready[@lane_of(submission)], index, submission.number)
 }
 
-fn Pool.make_awake(edit self, index: Member) {
+inline fn Scheduler.make_awake(edit self, index: Member) {
   @running_links.join(edit @awake, index, @running(index).submission.number)
 }
 
-fn Pool.lane_of(self, submission: Submission) -> Int { Int(@queues[submission.queue.index].lane) }
+fn Scheduler.lane_of(self, submission: Submission) -> Int {
+  Int(@queues[submission.queue.index].lane)
+}
 
-fn Pool.running(self, index: Member) -> edit Running {
+fn Scheduler.state(self, item: Item) -> edit ItemState {
+  if @items[item.index].serial != item.serial { panic("the item has been removed") }
+  @items[item.index]
+}
+
+fn Scheduler.running(self, index: Member) -> edit Running {
   @items[index].running else panic("only a running item has the CPU or waits for it")
 }
 
-fn Pool.run_of(self, index: Member) -> Run {
+fn Scheduler.run_of(self, index: Member) -> Run {
   running = @running(index)
   item = Item { index, serial: @items[index].serial }
   Run { item, queue: running.submission.queue, worker: running.worker }
