@@ -84,12 +84,8 @@ OutOfTime is Shown {
 // The scheduler's helpers pass through states that break these claims, so they're made here.
 pub type Pool { scheduler: Scheduler }
   claim @scheduler.is_sound()
-  // A later submission never joins a generation that a flush has closed.
-  claim every pub method {
-    every queue in 0..old @scheduler.queues.size {
-      @scheduler.current(queue) >= (old @scheduler).current(queue)
-    }
-  }
+  claim @scheduler.keeps_limits()
+  claim every pub method { keeps_queues(old @scheduler.queues, @scheduler.queues) }
 
 // A pool starts with one worker. Any but the last retires once it has been idle for `idle_timeout`.
 pub fn Pool.new(idle_timeout: Span = 5m) -> Pool {
@@ -98,6 +94,11 @@ pub fn Pool.new(idle_timeout: Span = 5m) -> Pool {
 
 // An urgent queue keeps going when memory is exhausted, and has no other privilege.
 pub fn Pool.add_queue(edit self, concurrency: Concurrency, is_urgent: Bool = false) -> Queue {
+  claim result.index == old @scheduler.queues.size
+  claim @scheduler.queues.get(result.index) is some(queue)
+    and queue.concurrency == concurrency
+    and (queue.lane == :urgent) == is_urgent
+
   free_slots = match concurrency {
     :ordered => 1
     :concurrent => Int.max_value()
@@ -105,10 +106,12 @@ pub fn Pool.add_queue(edit self, concurrency: Concurrency, is_urgent: Bool = fal
   }
 
   lane: Lane = if is_urgent { :urgent } else { :ordinary }
+  backlog = Line.new(proof_only(@scheduler.queues.size))
   @scheduler.queues.push(QueueState {
+    concurrency: proof_only(concurrency),
     lane,
     free_slots,
-    backlog: Line.new(proof_only(@scheduler.queues.size)),
+    backlog,
   })
 
   Queue { index: u32(@scheduler.queues.size - 1) }
@@ -148,6 +151,12 @@ pub fn Pool.submit(edit self, item: Item, queue: Queue) -> ignorable Bool fails 
   claim if succeeds and result {
     @scheduler.items[item.index].pending is some(pending)
       and pending.submission.is_in(queue.index, @scheduler.current(queue.index))
+  }
+
+  // Numbers give the order of submission.
+  claim if succeeds and result {
+    @scheduler.items[item.index].pending is some(pending)
+      and every state in old @scheduler.items { state.is_all_before(pending.submission.number) }
   }
 
   claim fails == (old @scheduler).refuses(item, queue)
@@ -237,24 +246,22 @@ pub fn Pool.set_memory(edit self, memory: Memory) { @scheduler.memory = memory }
 // clock on to that time and returns none. With no `until`, it returns none once nothing ever will.
 pub fn Pool.next_event(edit self, until: Duration? = none) -> Event? {
   claim accounts_for(result, old @scheduler.items, @scheduler.items)
-
-  // The pool grows by one worker at a time, and only if it has none that's running or idle.
-  claim if @worker_count() > (old self).worker_count() {
-    result is some(:worker_added(_))
-      and @worker_count() == (old self).worker_count() + 1
-      and old @scheduler.cpu is not :held(_)
-      and (old self).idle_worker_count() == 0
-      and @scheduler.memory == :available
-  }
+  claim if result is some(:started(run)) { (old @scheduler).is_next(run) }
+  claim grows_only_if_needed(result, old @scheduler, @scheduler)
 
   loop {
     invariant @scheduler.is_sound()
-    invariant accounts_for(none, old @scheduler.items, @scheduler.items)
+    invariant is_lull(old @scheduler.items, @scheduler.items)
+    invariant identical(@scheduler.queues, old @scheduler.queues)
     invariant identical(@scheduler.workers, old @scheduler.workers)
       and @scheduler.memory == old @scheduler.memory
     invariant if old @scheduler.cpu is :held(_) { @scheduler.cpu is :held(_) }
 
-    if @scheduler.act() is some(event) { return event }
+    if @scheduler.act() is some(event) {
+      proof if event is :started(run) { may_start(old @scheduler, run) }
+      return event
+    }
+
     if not @scheduler.pass_time(until) { return none }
   }
 }

@@ -29,6 +29,7 @@ type Scheduler {
 
 // Each of a queue's runs needs one of its slots, from when it leaves the backlog until it finishes.
 type QueueState {
+  concurrency: ProofOnly<Concurrency>,
   lane: Lane,
   free_slots: Int,
   backlog: Line,
@@ -70,8 +71,15 @@ type Source = idle | new | rescuer
 
 // Does the next thing that's due at the present time, if there is one.
 fn Scheduler.act(edit self) -> Event? {
+  claim keeps_queues(old @queues, @queues)
+  claim if result is none { is_lull(old @items, @items) }
+  claim if result is some(:started(run)) { has_slot(old @items, run) }
   claim @time == old @time and @memory == old @memory
-  claim if result is none { identical(@workers, old @workers) }
+  claim if result is none {
+    identical(@workers, old @workers) and identical(@queues, old @queues)
+  }
+
+  claim grows_only_if_needed(result, old self, self)
   claim if result is none and old @cpu is :held(_) { @cpu is :held(_) }
   proved require @is_sound()
   claim @is_sound()
@@ -89,9 +97,10 @@ fn Scheduler.act(edit self) -> Event? {
 // Moves the clock on to when something is next due, or else to `until`, and says whether something
 // is.
 fn Scheduler.pass_time(edit self, until: Duration?) -> Bool {
+  claim identical(self, Scheduler { ..old self, time: @time, items: @items })
   proved require @is_sound()
   claim @is_sound()
-  claim accounts_for(none, old @items, @items)
+  claim is_lull(old @items, @items)
 
   var due = @workers.next_retirement() else Int.max_value()
   if @asleep.first() is some(sleeper) { due = min(due, @running_links.key(sleeper)) }
@@ -109,12 +118,14 @@ fn Scheduler.pass_time(edit self, until: Duration?) -> Bool {
 
 // Takes the CPU's holder through its steps, until it has to compute, sleeps or finishes.
 fn Scheduler.take_steps(edit self, holder: Member) -> Event? {
+  claim keeps_queues(old @queues, @queues)
+  claim if result is none { is_lull(old @items, @items) }
   proved require @is_sound() and @cpu == :held(holder)
   claim @is_sound()
   claim accounts_for(result, old @items, @items)
 
   while @running(holder).compute_left == 0 {
-    invariant @is_sound() and @cpu == :held(holder) and accounts_for(none, old @items, @items)
+    invariant @is_sound() and @cpu == :held(holder) and is_lull(old @items, @items)
 
     step =
       @items[holder].steps.get(@running(holder).next_step) else return :finished(@finish(holder))
@@ -133,6 +144,7 @@ fn Scheduler.take_steps(edit self, holder: Member) -> Event? {
 }
 
 fn Scheduler.finish(edit self, index: Member) -> Run {
+  claim keeps_queues(old @queues, @queues)
   proved require @is_sound() and @cpu == :held(index)
   claim @is_sound()
   claim accounts_for(:finished(result), old @items, @items)
@@ -165,6 +177,11 @@ fn Scheduler.wake_sleepers(edit self) {
 
 // If a run that's ready should have the CPU next, starts it, or adds the worker that it needs.
 fn Scheduler.start_or_grow(edit self) -> Event? {
+  claim identical(@queues, old @queues) and @time == old @time and @memory == old @memory
+  claim if result is none { identical(@workers, old @workers) and @cpu == old @cpu }
+  claim grows_only_if_needed(result, old self, self)
+  claim if result is none { is_lull(old @items, @items) }
+  claim if result is some(:started(run)) { has_slot(old @items, run) }
   proved require @is_sound()
   claim @is_sound()
   claim accounts_for(result, old @items, @items)
@@ -198,7 +215,7 @@ fn Scheduler.worker_source(self) -> Source? {
 fn Scheduler.first_ready(edit self, is_urgent_only: Bool) -> Member? {
   proved require @is_sound()
   claim @is_sound()
-  claim accounts_for(none, old @items, @items)
+  claim is_lull(old @items, @items)
   claim if result is some(index) { @is_startable(index) }
 
   urgent = @first_startable(:urgent)
@@ -215,14 +232,14 @@ fn Scheduler.first_ready(edit self, is_urgent_only: Bool) -> Member? {
 fn Scheduler.first_startable(edit self, lane: Lane) -> Member? {
   proved require @is_sound()
   claim @is_sound()
-  claim accounts_for(none, old @items, @items)
+  claim is_lull(old @items, @items)
   claim if result is some(index) { @is_startable(index) }
   claim every at in 0..@items.size {
     if (old self).is_startable(at) { @is_startable(at) }
   }
 
   loop {
-    invariant @is_sound() and accounts_for(none, old @items, @items)
+    invariant @is_sound() and is_lull(old @items, @items)
     invariant every at in 0..@items.size {
       if (old self).is_startable(at) { @is_startable(at) }
     }
@@ -237,6 +254,7 @@ fn Scheduler.first_startable(edit self, lane: Lane) -> Member? {
 }
 
 fn Scheduler.start(edit self, index: Member, worker: Worker) -> Run {
+  claim result.item.index == index and result.worker == worker
   proved require @is_sound() and @is_startable(index) and @cpu is not :held(_)
   claim @is_sound()
   claim accounts_for(:started(result), old @items, @items)
@@ -285,6 +303,7 @@ fn Scheduler.enqueue(edit self, index: Member, to: Queue) {
 
 // Takes back a pending run.
 fn Scheduler.withdraw(edit self, index: Member) {
+  claim keeps_queues(old @queues, @queues)
   proved require @is_sound()
   claim @is_sound()
   claim same_running(old @items, @items, except: none)
@@ -305,6 +324,10 @@ fn Scheduler.withdraw(edit self, index: Member) {
 
 // Hands a slot straight to the first run in the backlog, so no slot is free while a run waits.
 fn Scheduler.release_slot(edit self, queue: Queue) {
+  claim keeps_queues(old @queues, @queues)
+  proved require slots_agree(@items, @queues, in_hand: queue.index)
+  proved require in_order(@items, @submission_count)
+  claim slots_agree(@items, @queues, in_hand: none) and in_order(@items, @submission_count)
   proved require pending_in_line(@items, @queues, @ready, @pending_links)
   claim pending_in_line(@items, @queues, @ready, @pending_links)
   claim accounts_for(none, old @items, @items)

@@ -6,6 +6,8 @@ spec fn Scheduler.is_sound(self) -> Bool {
   pending_in_line(@items, @queues, @ready, @pending_links)
     and running_in_line(@items, @cpu, @awake, @asleep, @running_links)
     and counts_agree(@items, @queues)
+    and slots_agree(@items, @queues, in_hand: none)
+    and in_order(@items, @submission_count)
 }
 
 // A backlog is named by its queue's position.
@@ -86,4 +88,123 @@ spec fn counted(queues: [QueueState], queue: Int, generation: Int) -> Int {
 
 spec fn Scheduler.is_startable(self, index: Int) -> Bool {
   @items.get(index) is some(state) and state.pending?.place == :ready and state.running is none
+}
+
+// Each of a queue's slots is free, held by a run or being handed on, and none is free while a run
+// is in the backlog.
+spec fn slots_agree(items: [ItemState], queues: [QueueState], in_hand: u32?) -> Bool {
+  opaque
+  (every at, queue in queues {
+    queue.free_slots >= 0
+      and queue.free_slots
+          + items.sum(state => state.slots_in(at))
+          + (if in_hand is some(from) and from == at { 1 } else { 0 })
+        == limit_of(queue.concurrency)
+  })
+    and every state in items {
+      (if state.running is some(running) { running.submission.queue.index < queues.size })
+        and if state.pending is some(pending) and pending.place == :backlog {
+          queues.get(pending.submission.queue.index)?.free_slots == 0
+        }
+    }
+}
+
+spec fn ItemState.slots_in(self, queue: Int) -> Int {
+  Int(@is_running_on(queue)) + Int(@is_pending_on(queue) and @pending?.place != :backlog)
+}
+
+// No two pending runs have one number, and a queue's runs get their slots in order of number.
+spec fn in_order(items: [ItemState], submission_count: Int) -> Bool {
+  opaque
+  (every state in items { state.is_all_before(submission_count + 1) })
+    and every at, state in items {
+      every other_at, other in items {
+        if state.pending is some(pending) { other.lets_in(pending, is_same_item: other_at == at) }
+      }
+    }
+}
+
+spec fn ItemState.lets_in(self, pending: Pending, is_same_item: Bool) -> Bool {
+  Submission { number, queue, .. } = pending.submission
+  is_waiting = pending.place == :backlog
+  (if @running is some(running) {
+    running.submission.number != number
+      and if is_waiting and running.submission.queue == queue { running.submission.number < number }
+  })
+    and if @pending is some(other) and not is_same_item {
+      other.submission.number != number
+        and if is_waiting and other.place != :backlog and other.submission.queue == queue {
+          other.submission.number < number
+        }
+    }
+}
+
+// A pending run has a slot exactly when its turn has come.
+proof fn slots_go_by_turn(scheduler: Scheduler, index: Int) {
+  require scheduler.is_sound()
+  claim if scheduler.items.get(index)?.pending is some(pending) {
+    scheduler.has_turn(pending.submission) == (pending.place != :backlog)
+  }
+
+  if scheduler.items.get(index)?.pending is some(pending) {
+    (items, queue) = (scheduler.items, pending.submission.queue.index)
+    if pending.place == :backlog {
+      sum_le(
+        items,
+        state => state.slots_in(queue),
+        state => state.runs_ahead_of(pending.submission),
+      )
+    } else {
+      rest = items.without(index)
+      sum_le(rest, state => state.runs_ahead_of(pending.submission), state => state.slots_in(queue))
+      sum_without(items, index, state => state.runs_ahead_of(pending.submission))
+      sum_without(items, index, state => state.slots_in(queue))
+    }
+  }
+}
+
+proof fn limits_are_kept(scheduler: Scheduler) {
+  require scheduler.is_sound()
+
+  about Scheduler.keeps_limits
+  claim scheduler.keeps_limits()
+
+  prove every at, queue in scheduler.queues {
+    scheduler.items.sum(state => Int(state.is_running_on(at))) <= limit_of(queue.concurrency)
+  } by {
+    sum_le(scheduler.items, state => Int(state.is_running_on(at)), state => state.slots_in(at))
+  }
+}
+
+// A run that has a slot may start.
+proof fn may_start(scheduler: Scheduler, run: Run) {
+  require scheduler.is_sound()
+  require has_slot(scheduler.items, run)
+  claim scheduler.is_next(run)
+
+  (items, index, queue) = (scheduler.items, run.item.index, run.queue.index)
+  slots_go_by_turn(scheduler, index)
+  sum_without(items, index, state => state.slots_in(queue))
+  prove every at, other in items {
+    if at != index {
+      other.slots_in(queue) + items[index].slots_in(queue)
+        <= items.sum(state => state.slots_in(queue))
+    }
+  }
+}
+
+spec fn has_slot(items: [ItemState], run: Run) -> Bool {
+  items.get(run.item.index) is some(state)
+    and state.serial == run.item.serial
+    and state.pending is some(pending)
+    and pending.submission.queue == run.queue
+    and pending.place != :backlog
+}
+
+// No run has started, finished or been given a slot.
+spec fn is_lull(before: [ItemState], after: [ItemState]) -> Bool {
+  accounts_for(none, before, after) and every at, state in before {
+    after[at].serial == state.serial
+      and (after[at].pending?.place == :backlog) == (state.pending?.place == :backlog)
+  }
 }

@@ -64,3 +64,90 @@ spec fn ItemState.runs_in(self, queue: Int, generation: Int) -> Int {
 spec fn Submission.is_in(self, queue: Int, generation: Int) -> Bool {
   @queue.index == queue and @generation == generation
 }
+
+// A pool can't have enough runs at once to reach a concurrent queue's limit.
+spec fn limit_of(concurrency: Concurrency) -> Int {
+  match concurrency {
+    :ordered => 1
+    :concurrent => Int.max_value()
+    :up_to(limit) => limit
+  }
+}
+
+spec fn ItemState.is_pending_on(self, queue: Int) -> Bool {
+  @pending is some(pending) and pending.submission.queue.index == queue
+}
+
+spec fn ItemState.is_running_on(self, queue: Int) -> Bool {
+  @running is some(running) and running.submission.queue.index == queue
+}
+
+// How many of this item's runs went to the same queue as a submission, and before it.
+spec fn ItemState.runs_ahead_of(self, later: Submission) -> Int {
+  Int(@pending is some(pending) and pending.submission.is_ahead_of(later))
+    + Int(@running is some(running) and running.submission.is_ahead_of(later))
+}
+
+spec fn Submission.is_ahead_of(self, later: Submission) -> Bool {
+  @queue == later.queue and @number < later.number
+}
+
+// Fewer of its queue's earlier runs are unfinished than the queue's limit.
+spec fn Scheduler.has_turn(self, submission: Submission) -> Bool {
+  @queues.get(submission.queue.index) is some(queue)
+    and @items.sum(state => state.runs_ahead_of(submission)) < limit_of(queue.concurrency)
+}
+
+// No queue has more runs in progress than its limit.
+spec fn Scheduler.keeps_limits(self) -> Bool {
+  every at, queue in @queues {
+    @items.sum(state => Int(state.is_running_on(at))) <= limit_of(queue.concurrency)
+  }
+}
+
+// A run that's about to start was submitted to the queue that it names, and its turn has come. If
+// the queue is ordered, nothing is running on it, and all else that's pending there came later.
+spec fn Scheduler.is_next(self, run: Run) -> Bool {
+  opaque
+  @items.get(run.item.index) is some(state)
+    and state.serial == run.item.serial
+    and state.pending is some(pending)
+    and pending.submission.queue == run.queue
+    and @has_turn(pending.submission)
+    and if @queues.get(run.queue.index)?.concurrency == :ordered {
+      every at, other in @items {
+        not other.is_running_on(run.queue.index)
+          and if at != run.item.index
+              and other.pending is some(rival)
+              and rival.submission.queue == run.queue {
+                rival.submission.number > pending.submission.number
+              }
+      }
+    }
+}
+
+// Queues are never removed, and keep the settings that they were added with. A later submission
+// never joins a generation that a flush has closed.
+spec fn keeps_queues(before: [QueueState], after: [QueueState]) -> Bool {
+  after.size >= before.size and every at, queue in before {
+    after[at].concurrency == queue.concurrency
+      and after[at].lane == queue.lane
+      and after[at].generations.current() >= queue.generations.current()
+  }
+}
+
+spec fn ItemState.is_all_before(self, number: Int) -> Bool {
+  (if @pending is some(pending) { pending.submission.number < number })
+    and if @running is some(running) { running.submission.number < number }
+}
+
+// The pool grows by one worker at a time, and only if it has none that's running or idle.
+spec fn grows_only_if_needed(event: Event?, before: Scheduler, after: Scheduler) -> Bool {
+  if after.workers.count > before.workers.count {
+    event is some(:worker_added(_))
+      and after.workers.count == before.workers.count + 1
+      and before.cpu is not :held(_)
+      and before.workers.idle_count() == 0
+      and after.memory == :available
+  }
+}
