@@ -85,6 +85,7 @@ OutOfTime is Shown {
 pub type Pool { scheduler: Scheduler }
   claim @scheduler.is_sound()
   claim @scheduler.keeps_limits()
+  claim every pub method { keeps_tickets(old self, self) }
   claim every pub method { keeps_queues(old @scheduler.queues, @scheduler.queues) }
 
 // A pool starts with one worker. Any but the last retires once it has been idle for `idle_timeout`.
@@ -179,6 +180,7 @@ pub fn Pool.submit(edit self, item: Item, queue: Queue) -> ignorable Bool fails 
 // Returns a ticket that's done once every run submitted to the queue so far has finished.
 pub fn Pool.flush(edit self, queue: Queue) -> Ticket {
   claim identical(@scheduler.items, old @scheduler.items)
+  claim @has_issued(result)
   claim result.goal is :drained(flushed, boundary)
     and flushed == queue
     and boundary == @scheduler.current(queue.index)
@@ -200,7 +202,14 @@ pub fn Pool.cancel(edit self, item: Item) -> Cancellation {
   claim not @is_pending(item) and result.was_pending == (old self).is_pending(item)
   claim @is_done(result.ticket) == not @is_running(item)
   claim @scheduler.is_canceling(item) == @is_running(item)
-  claim same_running(old @scheduler.items, @scheduler.items, except: none)
+  claim @has_issued(result.ticket)
+  claim if @is_running(item) {
+    result.ticket.goal is :stopped(index, _) and index == item.index
+  }
+
+  claim @scheduler.items[item.index].running?.submission
+    == (old @scheduler.items)[item.index].running?.submission
+  claim same_running(old @scheduler.items, @scheduler.items, except: item.index)
     and same_pending(old @scheduler.items, @scheduler.items, except: item.index)
 
   was_pending = @is_pending(item)
@@ -233,9 +242,13 @@ pub fn Pool.is_done(self, ticket: Ticket) -> Bool {
 
 // Runs until a ticket is done, and stops right there.
 pub fn Pool.wait(edit self, ticket: Ticket) fails OutOfTime {
+  claim only_ran(old @scheduler, @scheduler)
   claim if succeeds { @is_done(ticket) }
 
   while not @is_done(ticket) {
+    invariant only_ran(old @scheduler, @scheduler)
+      and keeps_queues(old @scheduler.queues, @scheduler.queues)
+
     if @next_event() is none { fail OutOfTime {} }
   }
 }
@@ -247,10 +260,12 @@ pub fn Pool.set_memory(edit self, memory: Memory) { @scheduler.memory = memory }
 pub fn Pool.next_event(edit self, until: Duration? = none) -> Event? {
   claim accounts_for(result, old @scheduler.items, @scheduler.items)
   claim if result is some(:started(run)) { (old @scheduler).is_next(run) }
+  claim only_ran(old @scheduler, @scheduler)
   claim grows_only_if_needed(result, old @scheduler, @scheduler)
 
   loop {
     invariant @scheduler.is_sound()
+      and @scheduler.submission_count == old @scheduler.submission_count
     invariant is_lull(old @scheduler.items, @scheduler.items)
     invariant identical(@scheduler.queues, old @scheduler.queues)
     invariant identical(@scheduler.workers, old @scheduler.workers)
@@ -268,8 +283,13 @@ pub fn Pool.next_event(edit self, until: Duration? = none) -> Event? {
 
 // Lets some time pass.
 pub fn Pool.advance(edit self, span: Span) {
+  claim only_ran(old @scheduler, @scheduler)
+
   until = @now() + span
-  while @next_event(until) is not none {}
+  while @next_event(until) is not none {
+    invariant only_ran(old @scheduler, @scheduler)
+      and keeps_queues(old @scheduler.queues, @scheduler.queues)
+  }
 }
 
 // The simulated time since the pool was made.

@@ -9,6 +9,7 @@ pub type Generation = Int where it >= 0
 pub type Generations { oldest: Generation = 0, closed: Deque<Size> = Deque(), open: Size = 0 }
   // Empty generations are dropped from the front at once, which is all that `has_drained` needs.
   claim @closed.size == 0 or @closed[0] > 0
+  claim every method { @drained_to() >= (old self).drained_to() }
 
 pub fn Generations.new() -> Generations {
   claim every generation: Generation { result.runs_in(generation) == 0 }
@@ -67,6 +68,7 @@ pub fn Generations.has_drained(self, boundary: Generation) -> Bool {
     every generation in 0..boundary { @runs_in(generation) == 0 }
   }
 
+  claim result == (boundary <= @drained_to())
   claim if not result and boundary <= @current() { @oldest < boundary and @runs_in(@oldest) > 0 }
 
   boundary <= @oldest
@@ -75,6 +77,8 @@ pub fn Generations.has_drained(self, boundary: Generation) -> Bool {
 // The claims above are written in terms of these definitions, which are never compiled.
 
 pub spec fn Generations.current(self) -> Int { @oldest + @closed.size }
+
+pub spec fn Generations.drained_to(self) -> Int { @oldest }
 
 pub spec fn Generations.runs_in(self, generation: Int) -> Int {
   if generation == @current() { return @open }

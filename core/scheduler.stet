@@ -75,6 +75,7 @@ fn Scheduler.act(edit self) -> Event? {
   claim if result is none { is_lull(old @items, @items) }
   claim if result is some(:started(run)) { has_slot(old @items, run) }
   claim @time == old @time and @memory == old @memory
+  claim @submission_count == old @submission_count
   claim if result is none {
     identical(@workers, old @workers) and identical(@queues, old @queues)
   }
@@ -286,6 +287,7 @@ fn Scheduler.resume(edit self) -> Event? {
 // Adds a pending run.
 fn Scheduler.enqueue(edit self, index: Member, to: Queue) {
   proved require @is_sound() and @items.get(index) is some(state) and state.pending is none
+  proved require not @items[index].is_canceling()
   claim @is_sound()
 
   generation = @queues[to.index].generations.enter()

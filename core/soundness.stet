@@ -8,6 +8,7 @@ spec fn Scheduler.is_sound(self) -> Bool {
     and counts_agree(@items, @queues)
     and slots_agree(@items, @queues, in_hand: none)
     and in_order(@items, @submission_count)
+    and cancellations_hold(@items)
 }
 
 // A backlog is named by its queue's position.
@@ -206,5 +207,11 @@ spec fn is_lull(before: [ItemState], after: [ItemState]) -> Bool {
   accounts_for(none, before, after) and every at, state in before {
     after[at].serial == state.serial
       and (after[at].pending?.place == :backlog) == (state.pending?.place == :backlog)
+  }
+}
+
+spec fn cancellations_hold(items: [ItemState]) -> Bool {
+  every state in items {
+    if state.is_canceling() { state.pending is none }
   }
 }

@@ -8,14 +8,20 @@ spec fn Scheduler.refuses(self, item: Item, queue: Queue) -> Bool {
 }
 
 spec fn Scheduler.is_canceling(self, item: Item) -> Bool {
-  @items.get(item.index)?.running is some(running) and running.is_canceled
+  @items.get(item.index) is some(state) and state.is_canceling()
 }
 
-// Each item but `except` is running the same submission as before, or still running none.
+spec fn ItemState.is_canceling(self) -> Bool { @running is some(running) and running.is_canceled }
+
+spec fn ItemState.is_idle(self) -> Bool { @pending is none and @running is none }
+
+// Each item but `except` is running the same submission as before, or still running none, and is
+// being canceled only if it was.
 spec fn same_running(before: [ItemState], after: [ItemState], except: Member?) -> Bool {
   after.size == before.size and every at, state in before {
     (except is some(changed) and at == changed)
-      or after[at].running?.submission == state.running?.submission
+      or (after[at].running?.submission == state.running?.submission
+        and after[at].is_canceling() == state.is_canceling())
   }
 }
 
@@ -38,6 +44,7 @@ spec fn accounts_for(event: Event?, before: [ItemState], after: [ItemState]) -> 
         and before[at].pending is not none
         and before[at].running is none
         and after[at].pending is none
+        and not after[at].is_canceling()
         and after[at].running?.submission == before[at].pending?.submission
     }
     some(:finished(run)) => {
@@ -127,12 +134,13 @@ spec fn Scheduler.is_next(self, run: Run) -> Bool {
 }
 
 // Queues are never removed, and keep the settings that they were added with. A later submission
-// never joins a generation that a flush has closed.
+// never joins a generation that a flush has closed, and one that has drained stays so.
 spec fn keeps_queues(before: [QueueState], after: [QueueState]) -> Bool {
   after.size >= before.size and every at, queue in before {
     after[at].concurrency == queue.concurrency
       and after[at].lane == queue.lane
       and after[at].generations.current() >= queue.generations.current()
+      and after[at].generations.drained_to() >= queue.generations.drained_to()
   }
 }
 
@@ -150,4 +158,47 @@ spec fn grows_only_if_needed(event: Event?, before: Scheduler, after: Scheduler)
       and before.workers.idle_count() == 0
       and after.memory == :available
   }
+}
+
+// What's true of a ticket from when `flush` or `cancel` returns it.
+spec fn Pool.has_issued(self, ticket: Ticket) -> Bool {
+  match ticket.goal {
+    :drained(queue, boundary) =>
+      queue.index < @scheduler.queues.size and boundary <= @scheduler.current(queue.index)
+    :stopped(index, number) => @scheduler.items.get(index) is some(state)
+      and number <= @scheduler.submission_count
+      and state.pending?.submission.number != number
+      and if state.running?.submission.number == number { state.is_canceling() }
+    :nothing => true
+  }
+}
+
+// A ticket that was done still is. If a cancellation's has become done, its item is idle.
+spec fn keeps_tickets(before: Pool, after: Pool) -> Bool {
+  every ticket: Ticket {
+    if before.has_issued(ticket) {
+      after.has_issued(ticket)
+        and if before.is_done(ticket) {
+          after.is_done(ticket)
+        } else if after.is_done(ticket) and ticket.goal is :stopped(index, _) {
+          after.scheduler.items.get(index) is some(state) and state.is_idle()
+        } else {
+          true
+        }
+    }
+  }
+}
+
+// However many events there were, no run was added: each was there before, or was pending.
+spec fn only_ran(before: Scheduler, after: Scheduler) -> Bool {
+  after.submission_count == before.submission_count
+    and after.items.size == before.items.size
+    and every at, was in before.items {
+      now = after.items[at]
+      (now.pending is none or now.pending?.submission == was.pending?.submission)
+        and (now.running is none
+          or (now.running?.submission == was.running?.submission
+            and now.is_canceling() == was.is_canceling())
+          or now.running?.submission == was.pending?.submission)
+    }
 }
