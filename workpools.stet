@@ -9,7 +9,7 @@ pub module
 part core/scheduler, core/terms, core/soundness
 
 import ./core/generations { Generation, Generations }
-import ./core/lines { Line, Links, Member, first_is_lowest }
+import ./core/lines { Line, Links, Member, first_is_lowest, same_places }
 import ./core/workers { Workers }
 
 pub type Span = Duration where it >= 0s
@@ -86,6 +86,9 @@ pub type Pool { scheduler: Scheduler }
   claim @scheduler.is_sound()
   claim @scheduler.keeps_limits()
   claim every pub method { keeps_tickets(old self, self) }
+  claim every pub method except [add_item, remove_item] {
+    same_items(old @scheduler.items, @scheduler.items)
+  }
   claim every pub method { keeps_queues(old @scheduler.queues, @scheduler.queues) }
 
 // A pool starts with one worker. Any but the last retires once it has been idle for `idle_timeout`.
@@ -95,7 +98,9 @@ pub fn Pool.new(idle_timeout: Span = 5m) -> Pool {
 
 // An urgent queue keeps going when memory is exhausted, and has no other privilege.
 pub fn Pool.add_queue(edit self, concurrency: Concurrency, is_urgent: Bool = false) -> Queue {
-  claim result.index == old @scheduler.queues.size
+  claim identical(@scheduler, Scheduler { ..old @scheduler, queues: @scheduler.queues })
+  claim result.index == old @scheduler.queues.size and @scheduler.queues.size == result.index + 1
+  claim every at, queue in old @scheduler.queues { identical(@scheduler.queues[at], queue) }
   claim @scheduler.queues.get(result.index) is some(queue)
     and queue.concurrency == concurrency
     and (queue.lane == :urgent) == is_urgent
@@ -121,7 +126,16 @@ pub fn Pool.add_queue(edit self, concurrency: Concurrency, is_urgent: Bool = fal
 // Adds an item that takes these steps each time it runs. This allocates all that `submit` will
 // need.
 pub fn Pool.add_item(edit self, take steps: List<Step>) -> Item {
+  claim @scheduler.has_item(result) and @scheduler.items[result.index].steps == steps
+  claim only_edits_idle_item(old @scheduler, @scheduler, result.index)
+
+  // It takes no other item's place, and revives no removed item's handle.
+  claim if (old @scheduler.items).get(result.index) is some(was) {
+    was.is_vacant and was.serial == result.serial
+  }
+
   if @scheduler.vacant.pop() is some(index) {
+    @scheduler.items[index].is_vacant = false
     @scheduler.items[index].steps = steps
     return Item { index, serial: @scheduler.items[index].serial }
   }
@@ -134,7 +148,16 @@ pub fn Pool.add_item(edit self, take steps: List<Step>) -> Item {
 
 // Frees an idle item. To make it idle, cancel it and wait. Using its handle afterward is a panic.
 pub fn Pool.remove_item(edit self, item: Item) fails StillBusy {
+  claim fails == ((old self).is_pending(item) or (old self).is_running(item))
+  claim if fails {
+    identical(self, old self)
+  } else {
+    only_edits_idle_item(old @scheduler, @scheduler, item.index)
+      and @scheduler.items[item.index].serial > item.serial
+  }
+
   if @is_pending(item) or @is_running(item) { fail StillBusy {} }
+  @scheduler.items[item.index].is_vacant = true
   @scheduler.items[item.index].serial += 1
   @scheduler.items[item.index].steps = []
   @scheduler.vacant.push(item.index)
@@ -253,7 +276,11 @@ pub fn Pool.wait(edit self, ticket: Ticket) fails OutOfTime {
   }
 }
 
-pub fn Pool.set_memory(edit self, memory: Memory) { @scheduler.memory = memory }
+pub fn Pool.set_memory(edit self, memory: Memory) {
+  claim identical(@scheduler, Scheduler { ..old @scheduler, memory })
+
+  @scheduler.memory = memory
+}
 
 // Runs until something happens, and returns it. If nothing will by the time `until`, it moves the
 // clock on to that time and returns none. With no `until`, it returns none once nothing ever will.

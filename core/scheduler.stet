@@ -42,6 +42,7 @@ type Lane = ordinary | urgent
 // `serial` counts the items that were removed from this position, so their handles don't match.
 type ItemState {
   serial: Int = 0,
+  is_vacant: Bool = false,
   steps: List<Step>,
   pending: Pending? = none,
   running: Running? = none,
@@ -287,7 +288,7 @@ fn Scheduler.resume(edit self) -> Event? {
 // Adds a pending run.
 fn Scheduler.enqueue(edit self, index: Member, to: Queue) {
   proved require @is_sound() and @items.get(index) is some(state) and state.pending is none
-  proved require not @items[index].is_canceling()
+  proved require not @items[index].is_canceling() and not @items[index].is_vacant
   claim @is_sound()
 
   generation = @queues[to.index].generations.enter()
@@ -305,6 +306,7 @@ fn Scheduler.enqueue(edit self, index: Member, to: Queue) {
 
 // Takes back a pending run.
 fn Scheduler.withdraw(edit self, index: Member) {
+  claim same_items(old @items, @items)
   claim keeps_queues(old @queues, @queues)
   proved require @is_sound()
   claim @is_sound()
@@ -359,8 +361,9 @@ fn Scheduler.lane_of(self, submission: Submission) -> Int {
 }
 
 fn Scheduler.state(self, item: Item) -> edit ItemState {
-  if @items[item.index].serial != item.serial { panic("the item has been removed") }
-  @items[item.index]
+  edit state = @items[item.index]
+  if state.serial != item.serial or state.is_vacant { panic("the item has been removed") }
+  state
 }
 
 fn Scheduler.running(self, index: Member) -> edit Running {

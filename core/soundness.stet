@@ -9,6 +9,7 @@ spec fn Scheduler.is_sound(self) -> Bool {
     and slots_agree(@items, @queues, in_hand: none)
     and in_order(@items, @submission_count)
     and cancellations_hold(@items)
+    and vacancies_agree(@items, @vacant)
 }
 
 // A backlog is named by its queue's position.
@@ -205,8 +206,7 @@ spec fn has_slot(items: [ItemState], run: Run) -> Bool {
 // No run has started, finished or been given a slot.
 spec fn is_lull(before: [ItemState], after: [ItemState]) -> Bool {
   accounts_for(none, before, after) and every at, state in before {
-    after[at].serial == state.serial
-      and (after[at].pending?.place == :backlog) == (state.pending?.place == :backlog)
+    (after[at].pending?.place == :backlog) == (state.pending?.place == :backlog)
   }
 }
 
@@ -214,4 +214,16 @@ spec fn cancellations_hold(items: [ItemState]) -> Bool {
   every state in items {
     if state.is_canceling() { state.pending is none }
   }
+}
+
+// A vacant position has no run, and `add_item` will hand it out only once.
+spec fn vacancies_agree(items: [ItemState], vacant: [Member]) -> Bool {
+  opaque
+  (every state in items {
+    if state.is_vacant { state.is_idle() }
+  })
+    and (every index in vacant { index < items.size and items[index].is_vacant })
+    and every j in 0..vacant.size {
+      every i in 0..j { vacant[i] != vacant[j] }
+    }
 }

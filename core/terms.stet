@@ -35,7 +35,7 @@ spec fn same_pending(before: [ItemState], after: [ItemState], except: Member?) -
 // An item starts only if it's pending and not running, which uses up its pending run. It's then
 // running until it finishes, and no other event changes whether an item is pending or running.
 spec fn accounts_for(event: Event?, before: [ItemState], after: [ItemState]) -> Bool {
-  match event {
+  same_items(before, after) and match event {
     some(:started(run)) => {
       at = run.item.index
       same_running(before, after, except: at)
@@ -192,7 +192,7 @@ spec fn keeps_tickets(before: Pool, after: Pool) -> Bool {
 // However many events there were, no run was added: each was there before, or was pending.
 spec fn only_ran(before: Scheduler, after: Scheduler) -> Bool {
   after.submission_count == before.submission_count
-    and after.items.size == before.items.size
+    and same_items(before.items, after.items)
     and every at, was in before.items {
       now = after.items[at]
       (now.pending is none or now.pending?.submission == was.pending?.submission)
@@ -200,5 +200,34 @@ spec fn only_ran(before: Scheduler, after: Scheduler) -> Bool {
           or (now.running?.submission == was.running?.submission
             and now.is_canceling() == was.is_canceling())
           or now.running?.submission == was.pending?.submission)
+    }
+}
+
+spec fn Scheduler.has_item(self, item: Item) -> Bool {
+  @items.get(item.index) is some(state) and state.serial == item.serial and not state.is_vacant
+}
+
+// The same handles are good, and each has the same steps.
+spec fn same_items(before: [ItemState], after: [ItemState]) -> Bool {
+  after.size == before.size and every at, state in before {
+    after[at].serial == state.serial
+      and after[at].is_vacant == state.is_vacant
+      and after[at].steps == state.steps
+  }
+}
+
+// The item at `index` had no run and has none. Every other item is just as it was, and so are the
+// queues, the lines, the workers and the clock.
+spec fn only_edits_idle_item(before: Scheduler, after: Scheduler, index: Int) -> Bool {
+  Scheduler { items, vacant, pending_links, running_links, .. } = after
+  identical(after, Scheduler { ..before, items, vacant, pending_links, running_links })
+    and same_places(before.pending_links, pending_links, except: index)
+    and same_places(before.running_links, running_links, except: index)
+    and items.size == max(before.items.size, index + 1)
+    and index <= before.items.size
+    and items.get(index) is some(state)
+    and state.is_idle()
+    and every at, was in before.items {
+      if at == index { was.is_idle() } else { identical(items[at], was) }
     }
 }

@@ -80,3 +80,12 @@ test "a removed item's handle can't reach the item that takes its place" {
   sim.allow_panics(1)
   expect tasks.isolated(() => pool.is_pending(item)) fails tasks.StopReport { .. }
 }
+
+test "another pool's handle can't put a run in a removed item's place" {
+  var pool = Pool.new(), other = Pool.new()
+  pool.remove_item(pool.add_item([]))
+  other.remove_item(other.add_item([]))
+  stranger = other.add_item([])
+  sim.allow_panics(1)
+  expect tasks.isolated(() => pool.is_pending(stranger)) fails tasks.StopReport { .. }
+}
