@@ -84,7 +84,7 @@ OutOfTime is Shown {
 // The scheduler's helpers pass through states that break these claims, so they're made here.
 pub type Pool { scheduler: Scheduler }
   claim @scheduler.is_sound()
-  claim @scheduler.keeps_limits()
+  claim @scheduler.keeps_limits() and @scheduler.gives_turns()
   claim every pub method { keeps_tickets(old self, self) }
   claim every pub method except [add_item, remove_item] {
     same_items(old @scheduler.items, @scheduler.items)
@@ -289,7 +289,31 @@ pub fn Pool.next_event(edit self, until: Duration? = none) -> Event? {
   claim if result is some(:started(run)) { (old @scheduler).is_next(run) }
   claim only_ran(old @scheduler, @scheduler)
   claim grows_only_if_needed(result, old @scheduler, @scheduler)
+  claim @scheduler.cpu == cpu_after(result, old @scheduler.cpu)
+  claim if result is some(:started(run)) { (old @scheduler).is_right_worker(run) }
 
+  // If the CPU is free and a run could use it, that's dealt with before any time passes.
+  claim if not (old @scheduler).wastes_no_time() {
+    @scheduler.time == old @scheduler.time and (old @scheduler).takes_up_work(result)
+  }
+
+  // So when there's no other worker to be had, urgent work that's next in line gets the rescuer.
+  claim if (old @scheduler).needs_rescuer() {
+    result is some(:started(run))
+      and run.worker == :rescuer
+      and @scheduler.time == old @scheduler.time
+  }
+
+  claim if result is none {
+    @scheduler.wastes_no_time() and @scheduler.is_quiet_until(until?.micros() else end_of_time)
+  }
+
+  // No run is stranded: if nothing happens and none is in progress, none is pending.
+  claim if result is none and every state in @scheduler.items { state.running is none } {
+    every state in @scheduler.items { state.pending is none }
+  }
+
+  proof rescuer_is_ready(@scheduler)
   loop {
     invariant @scheduler.is_sound()
       and @scheduler.submission_count == old @scheduler.submission_count
@@ -297,14 +321,18 @@ pub fn Pool.next_event(edit self, until: Duration? = none) -> Event? {
     invariant identical(@scheduler.queues, old @scheduler.queues)
     invariant identical(@scheduler.workers, old @scheduler.workers)
       and @scheduler.memory == old @scheduler.memory
-    invariant if old @scheduler.cpu is :held(_) { @scheduler.cpu is :held(_) }
+    invariant @scheduler.cpu == old @scheduler.cpu
+    invariant (old @scheduler).wastes_no_time() or identical(self, old self)
 
     if @scheduler.act() is some(event) {
       proof if event is :started(run) { may_start(old @scheduler, run) }
       return event
     }
 
-    if not @scheduler.pass_time(until) { return none }
+    if not @scheduler.pass_time(until) {
+      proof nothing_is_stranded(@scheduler)
+      return none
+    }
   }
 }
 

@@ -72,6 +72,10 @@ type Source = idle | new | rescuer
 
 // Does the next thing that's due at the present time, if there is one.
 fn Scheduler.act(edit self) -> Event? {
+  claim @cpu == cpu_after(result, old @cpu)
+  claim if result is some(:started(run)) { (old self).is_right_worker(run) }
+  claim if not (old self).wastes_no_time() { (old self).takes_up_work(result) }
+  claim if result is none { @wastes_no_time() }
   claim keeps_queues(old @queues, @queues)
   claim if result is none { is_lull(old @items, @items) }
   claim if result is some(:started(run)) { has_slot(old @items, run) }
@@ -82,7 +86,6 @@ fn Scheduler.act(edit self) -> Event? {
   }
 
   claim grows_only_if_needed(result, old self, self)
-  claim if result is none and old @cpu is :held(_) { @cpu is :held(_) }
   proved require @is_sound()
   claim @is_sound()
   claim accounts_for(result, old @items, @items)
@@ -99,12 +102,18 @@ fn Scheduler.act(edit self) -> Event? {
 // Moves the clock on to when something is next due, or else to `until`, and says whether something
 // is.
 fn Scheduler.pass_time(edit self, until: Duration?) -> Bool {
+  proved require @wastes_no_time()
+  claim if not result {
+    @wastes_no_time() and @is_quiet_until(until?.micros() else end_of_time)
+  }
+
   claim identical(self, Scheduler { ..old self, time: @time, items: @items })
   proved require @is_sound()
   claim @is_sound()
   claim is_lull(old @items, @items)
 
   var due = @workers.next_retirement() else Int.max_value()
+  proof first_is_lowest(@running_links, @asleep)
   if @asleep.first() is some(sleeper) { due = min(due, @running_links.key(sleeper)) }
   if @cpu is :held(holder) { due = min(due, @time + @running(holder).compute_left) }
 
@@ -120,6 +129,7 @@ fn Scheduler.pass_time(edit self, until: Duration?) -> Bool {
 
 // Takes the CPU's holder through its steps, until it has to compute, sleeps or finishes.
 fn Scheduler.take_steps(edit self, holder: Member) -> Event? {
+  claim @cpu == cpu_after(result, old @cpu)
   claim keeps_queues(old @queues, @queues)
   claim if result is none { is_lull(old @items, @items) }
   proved require @is_sound() and @cpu == :held(holder)
@@ -165,22 +175,40 @@ fn Scheduler.finish(edit self, index: Member) -> Run {
 }
 
 fn Scheduler.wake_sleepers(edit self) {
+  claim identical(self, Scheduler {
+    ..old self,
+    running_links: @running_links,
+    awake: @awake,
+    asleep: @asleep,
+  })
+
+  claim @has_woken_all()
+  claim every at in 0..@items.size { @is_awake(at) == (old self).is_awake(at) }
   proved require @is_sound()
   claim @is_sound()
 
   while @asleep.first() is some(sleeper) and @running_links.key(sleeper) <= @time {
     invariant @is_sound()
+    invariant every at in 0..@items.size { @is_awake(at) == (old self).is_awake(at) }
 
     proof first_is_lowest(@running_links, @asleep)
     @running_links.leave(edit @asleep, sleeper)
     @make_awake(sleeper)
   }
+
+  proof first_is_lowest(@running_links, @asleep)
 }
 
 // If a run that's ready should have the CPU next, starts it, or adds the worker that it needs.
 fn Scheduler.start_or_grow(edit self) -> Event? {
+  proved require @has_woken_all()
+  claim @cpu == cpu_after(result, old @cpu)
+  claim if result is some(:started(run)) { (old self).is_right_worker(run) }
+  claim identical(@running_links, old @running_links)
+  claim if result is not none { (old self).takes_up_work(result) }
+  claim if result is none { @leaves_cpu_to_awake() }
   claim identical(@queues, old @queues) and @time == old @time and @memory == old @memory
-  claim if result is none { identical(@workers, old @workers) and @cpu == old @cpu }
+  claim if result is none { identical(@workers, old @workers) }
   claim grows_only_if_needed(result, old self, self)
   claim if result is none { is_lull(old @items, @items) }
   claim if result is some(:started(run)) { has_slot(old @items, run) }
@@ -188,6 +216,7 @@ fn Scheduler.start_or_grow(edit self) -> Event? {
   claim @is_sound()
   claim accounts_for(result, old @items, @items)
 
+  proof first_is_lowest(@running_links, @awake)
   source = try @worker_source()
   index = try @first_ready(is_urgent_only: source == :rescuer)
   if @awake.first() is some(rival) and @running_links.key(rival) < @pending_links.key(index) {
@@ -195,9 +224,8 @@ fn Scheduler.start_or_grow(edit self) -> Event? {
   }
 
   match source {
-    :idle => :started(@start(index, @workers.take_idle()))
+    :idle | :rescuer => :started(@start(index))
     :new => :worker_added(@workers.add(@time))
-    :rescuer => :started(@start(index, @workers.take_rescuer()))
   }
 }
 
@@ -215,6 +243,20 @@ fn Scheduler.worker_source(self) -> Source? {
 
 // Returns the item with the earliest submission that could start.
 fn Scheduler.first_ready(edit self, is_urgent_only: Bool) -> Member? {
+  claim identical(self, Scheduler {
+    ..old self,
+    items: @items,
+    ready: @ready,
+    pending_links: @pending_links,
+  })
+
+  claim if result is some(index) and is_urgent_only { @pending_lane(index) == :urgent }
+  claim every at in 0..@items.size {
+    if @is_startable(at) and (@pending_lane(at) == :urgent or not is_urgent_only) {
+      result is some(index) and @pending_number(index) <= @pending_number(at)
+    }
+  }
+
   proved require @is_sound()
   claim @is_sound()
   claim is_lull(old @items, @items)
@@ -236,15 +278,28 @@ fn Scheduler.first_startable(edit self, lane: Lane) -> Member? {
   claim @is_sound()
   claim is_lull(old @items, @items)
   claim if result is some(index) { @is_startable(index) }
+  claim identical(self, Scheduler {
+    ..old self,
+    items: @items,
+    ready: @ready,
+    pending_links: @pending_links,
+  })
+
+  claim if result is some(index) { @pending_lane(index) == lane }
   claim every at in 0..@items.size {
-    if (old self).is_startable(at) { @is_startable(at) }
+    if @is_startable(at) and @pending_lane(at) == lane {
+      result is some(index) and @pending_number(index) <= @pending_number(at)
+    }
   }
 
   loop {
     invariant @is_sound() and is_lull(old @items, @items)
-    invariant every at in 0..@items.size {
-      if (old self).is_startable(at) { @is_startable(at) }
-    }
+    invariant identical(self, Scheduler {
+      ..old self,
+      items: @items,
+      ready: @ready,
+      pending_links: @pending_links,
+    })
 
     proof first_is_lowest(@pending_links, @ready[Int(lane)])
     index = try @ready[Int(lane)].first()
@@ -255,12 +310,14 @@ fn Scheduler.first_startable(edit self, lane: Lane) -> Member? {
   }
 }
 
-fn Scheduler.start(edit self, index: Member, worker: Worker) -> Run {
-  claim result.item.index == index and result.worker == worker
+fn Scheduler.start(edit self, index: Member) -> Run {
+  claim result.item.index == index
+    and (result.worker == :rescuer) == (old @workers.idle_count() == 0)
   proved require @is_sound() and @is_startable(index) and @cpu is not :held(_)
   claim @is_sound()
   claim accounts_for(:started(result), old @items, @items)
 
+  worker = if @workers.idle_count() > 0 { @workers.take_idle() } else { @workers.take_rescuer() }
   pending = @items[index].pending.take() else panic("only a pending item is in line")
   @pending_links.leave(edit @ready[@lane_of(pending.submission)], index)
   @items[index].running = Running { submission: pending.submission, worker }
@@ -270,6 +327,18 @@ fn Scheduler.start(edit self, index: Member, worker: Worker) -> Run {
 
 // Gives the CPU to the earliest run that's awake, unless an earlier one holds it.
 fn Scheduler.resume(edit self) -> Event? {
+  proved require @has_woken_all() and @leaves_cpu_to_awake()
+  claim @cpu == cpu_after(result, old @cpu)
+  claim identical(self, Scheduler {
+    ..old self,
+    running_links: @running_links,
+    awake: @awake,
+    cpu: @cpu,
+  })
+
+  claim result is none or result is some(:resumed(_))
+  claim if result is none { @wastes_no_time() }
+  claim if not (old self).wastes_no_time() { (old self).takes_up_work(result) }
   proved require @is_sound()
   claim @is_sound()
 

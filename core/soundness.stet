@@ -10,6 +10,8 @@ spec fn Scheduler.is_sound(self) -> Bool {
     and in_order(@items, @submission_count)
     and cancellations_hold(@items)
     and vacancies_agree(@items, @vacant)
+    and parked_are_running(@items)
+    and workers_agree(@items, @workers)
 }
 
 // A backlog is named by its queue's position.
@@ -88,8 +90,11 @@ spec fn counted(queues: [QueueState], queue: Int, generation: Int) -> Int {
   if queues.get(queue) is some(state) { state.generations.runs_in(generation) } else { 0 }
 }
 
-spec fn Scheduler.is_startable(self, index: Int) -> Bool {
-  @items.get(index) is some(state) and state.pending?.place == :ready and state.running is none
+// So `finish` will put each back in line.
+spec fn parked_are_running(items: [ItemState]) -> Bool {
+  every state in items {
+    if state.pending?.place == :parked { state.running is not none }
+  }
 }
 
 // Each of a queue's slots is free, held by a run or being handed on, and none is free while a run
@@ -226,4 +231,68 @@ spec fn vacancies_agree(items: [ItemState], vacant: [Member]) -> Bool {
     and every j in 0..vacant.size {
       every i in 0..j { vacant[i] != vacant[j] }
     }
+}
+
+proof fn turns_are_given(scheduler: Scheduler) {
+  require scheduler.is_sound()
+
+  about Scheduler.gives_turns
+  claim scheduler.gives_turns()
+
+  prove every at, state in scheduler.items {
+    if state.pending is some(pending) {
+      scheduler.has_turn(pending.submission) == (pending.place != :backlog)
+    }
+  } by {
+    slots_go_by_turn(scheduler, at)
+  }
+}
+
+// If no item is running, a worker is idle and no queue is full, so any pending run could start.
+proof fn nothing_is_stranded(scheduler: Scheduler) {
+  require scheduler.is_sound() and scheduler.wastes_no_time()
+  claim if every state in scheduler.items { state.running is none } {
+    every state in scheduler.items { state.pending is none }
+  }
+
+  items = scheduler.items
+  if every state in items { state.running is none } {
+    sum_bounds(items, state => Int(state.running?.worker is some(:numbered(_))), 0, 0)
+    prove scheduler.workers.idle_count() > 0
+    prove every at, state in items {
+      not scheduler.can_start(at) and not scheduler.is_startable(at)
+    }
+
+    prove every at, queue in scheduler.queues { queue.free_slots > 0 } by {
+      sum_bounds(items, state => state.slots_in(at), 0, 0)
+    }
+  }
+}
+
+spec fn Scheduler.has_woken_all(self) -> Bool {
+  every at in 0..@items.size {
+    @running_links.is_in(asleep_name, at) == @sleeps_past(at, @time)
+  }
+}
+
+// Any run that could start comes after one that's awake, or else needs a worker that it can't have.
+spec fn Scheduler.leaves_cpu_to_awake(self) -> Bool {
+  @cpu is :held(_) or every at in 0..@items.size {
+    if @can_start(at) {
+      @awake.first() is some(rival)
+        and (@running_number(rival) <= @pending_number(at)
+          or (@workers.idle_count() == 0 and @memory == :available and @cpu == :free))
+    }
+  }
+}
+
+proof fn rescuer_is_ready(scheduler: Scheduler) {
+  require scheduler.is_sound()
+  claim if scheduler.needs_rescuer() {
+    scheduler.workers.is_rescuer_free and not scheduler.wastes_no_time()
+  }
+
+  if scheduler.needs_rescuer() {
+    sum_bounds(scheduler.items, state => Int(state.running?.worker == :rescuer), 0, 0)
+  }
 }

@@ -231,3 +231,129 @@ spec fn only_edits_idle_item(before: Scheduler, after: Scheduler, index: Int) ->
       if at == index { was.is_idle() } else { identical(items[at], was) }
     }
 }
+
+// Every worker is idle or has one run, and so has the rescuer unless it's free.
+spec fn workers_agree(items: [ItemState], workers: Workers) -> Bool {
+  opaque
+  items.sum(state => Int(state.running?.worker is some(:numbered(_))))
+      == workers.count - workers.idle_count()
+    and items.sum(state => Int(state.running?.worker == :rescuer))
+      == Int(not workers.is_rescuer_free)
+}
+
+// A run is in the backlog only until its turn comes.
+spec fn Scheduler.gives_turns(self) -> Bool {
+  opaque
+  every state in @items {
+    if state.pending is some(pending) {
+      @has_turn(pending.submission) == (pending.place != :backlog)
+    }
+  }
+}
+
+// The item's pending run has had its turn come, and isn't waiting for an earlier run of the item.
+spec fn Scheduler.is_startable(self, index: Int) -> Bool {
+  @items.get(index) is some(state)
+    and state.pending is some(pending)
+    and pending.place != :backlog
+    and state.running is none
+}
+
+spec fn Scheduler.pending_lane(self, index: Int) -> Lane? {
+  @queues.get((try @items.get(index)?.pending).submission.queue.index)?.lane
+}
+
+spec fn Scheduler.pending_number(self, index: Int) -> Int {
+  @items.get(index)?.pending?.submission.number else 0
+}
+
+spec fn Scheduler.running_number(self, index: Int) -> Int {
+  @items.get(index)?.running?.submission.number else 0
+}
+
+// All that the item's pending run lacks is the CPU.
+spec fn Scheduler.can_start(self, index: Int) -> Bool {
+  @is_startable(index)
+    and (@workers.idle_count() > 0
+      or @memory == :available
+      or (@pending_lane(index) == :urgent and @workers.is_rescuer_free))
+}
+
+spec fn Scheduler.sleeps_past(self, index: Int, time: Int) -> Bool {
+  @running_links.is_in(asleep_name, index) and @running_links.key_of(index) > time
+}
+
+spec fn Scheduler.is_awake(self, index: Int) -> Bool {
+  @items.get(index)?.running is not none and not @sleeps_past(index, @time)
+}
+
+// The CPU is in use, or no run could use it.
+spec fn Scheduler.wastes_no_time(self) -> Bool {
+  @cpu is :held(_) or every at in 0..@items.size { not @can_start(at) and not @is_awake(at) }
+}
+
+// No run that could use the CPU was submitted before this one.
+spec fn Scheduler.is_earliest(self, number: Int) -> Bool {
+  every at in 0..@items.size {
+    (if @can_start(at) { number <= @pending_number(at) })
+      and if @is_awake(at) { number <= @running_number(at) }
+  }
+}
+
+// The event gives a free CPU to the earliest run that can use it, or adds a worker for it. But the
+// pool doesn't grow while a run is awake, unless the last one to have the CPU blocked.
+spec fn Scheduler.takes_up_work(self, event: Event?) -> Bool {
+  may_grow = @cpu == :blocked or every at in 0..@items.size { not @is_awake(at) }
+  needs_to_grow = @workers.idle_count() == 0 and @memory == :available
+  match event {
+    some(:started(run)) =>
+      @can_start(run.item.index) and @is_earliest(@pending_number(run.item.index))
+    some(:resumed(run)) => @is_awake(run.item.index)
+      and (@is_earliest(@running_number(run.item.index)) or (needs_to_grow and not may_grow))
+    some(:worker_added(_)) => needs_to_grow
+      and may_grow
+      and any at in 0..@items.size { @can_start(at) }
+    else => false
+  }
+}
+
+// A run gets the rescuer just when no worker is idle, and then it's urgent and memory is exhausted.
+spec fn Scheduler.is_right_worker(self, run: Run) -> Bool {
+  if @workers.idle_count() > 0 {
+    run.worker != :rescuer
+  } else {
+    run.worker == :rescuer
+      and @memory == :exhausted
+      and @queues.get(run.queue.index)?.lane == :urgent
+  }
+}
+
+spec fn cpu_after(event: Event?, before: Cpu) -> Cpu {
+  match event {
+    some(:started(run)) | some(:resumed(run)) => :held(run.item.index)
+    some(:slept(_)) => :blocked
+    some(:finished(_)) => :free
+    else => before
+  }
+}
+
+// The run that has the CPU, if one does, computes past this time, and each sleeper sleeps past it.
+spec fn Scheduler.is_quiet_until(self, time: Int) -> Bool {
+  (if @cpu is :held(holder) {
+    @items.get(holder)?.running is some(running) and @time + running.compute_left > time
+  })
+    and every at in 0..@items.size {
+      if @running_links.is_in(asleep_name, at) { @sleeps_past(at, time) }
+    }
+}
+
+// No worker is idle or can be added, every run in progress is asleep on one of them, and an urgent
+// run's turn has come.
+spec fn Scheduler.needs_rescuer(self) -> Bool {
+  @memory == :exhausted
+    and @workers.idle_count() == 0
+    and (every at, state in @items {
+      if state.running is some(running) { running.worker != :rescuer and @sleeps_past(at, @time) }
+    })
+    and any at in 0..@items.size { @is_startable(at) and @pending_lane(at) == :urgent }
+}
