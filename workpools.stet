@@ -267,12 +267,47 @@ pub fn Pool.is_done(self, ticket: Ticket) -> Bool {
 pub fn Pool.wait(edit self, ticket: Ticket) fails OutOfTime {
   claim only_ran(old @scheduler, @scheduler)
   claim if succeeds { @is_done(ticket) }
+  claim if (old self).has_issued(ticket) and fails { not @is_done(ticket) }
+
+  // It takes no event once the ticket is done, and returns as the last run that it waits for ends.
+  claim before Pool.next_event(pool, _) { not pool.is_done(ticket) }
+  claim if (old self).has_issued(ticket) and (old self).is_done(ticket) {
+    identical(self, old self)
+  }
+
+  claim if (old self).has_issued(ticket) and not (old self).is_done(ticket) and succeeds {
+    @has_just_completed(ticket)
+  }
+
+  // It only gives up if a run in progress would outlast the clock.
+  claim if (old self).has_issued(ticket) and fails {
+    @scheduler.wastes_no_time()
+      and @scheduler.is_quiet_until(end_of_time)
+      and any state in @scheduler.items { state.running is not none }
+  }
 
   while not @is_done(ticket) {
+    invariant if (old self).has_issued(ticket) and (old self).is_done(ticket) {
+      identical(self, old self)
+    }
+
+    invariant if (old self).has_issued(ticket) { @has_issued(ticket) }
+    invariant if (old self).has_issued(ticket)
+        and not (old self).is_done(ticket)
+        and @is_done(ticket) {
+      @has_just_completed(ticket)
+    }
+
     invariant only_ran(old @scheduler, @scheduler)
       and keeps_queues(old @scheduler.queues, @scheduler.queues)
 
-    if @next_event() is none { fail OutOfTime {} }
+    spec before = self
+    event = @next_event()
+    proof only_a_finish_completes(before, self, event, ticket)
+    if event is none {
+      proof idle_pool_is_done(self, ticket)
+      fail OutOfTime {}
+    }
   }
 }
 
@@ -288,6 +323,10 @@ pub fn Pool.next_event(edit self, until: Duration? = none) -> Event? {
   claim accounts_for(result, old @scheduler.items, @scheduler.items)
   claim if result is some(:started(run)) { (old @scheduler).is_next(run) }
   claim only_ran(old @scheduler, @scheduler)
+  claim if result is some(:finished(run)) {
+    @scheduler.has_just_finished((old @scheduler.items).get(run.item.index)?.running?.submission)
+  }
+
   claim grows_only_if_needed(result, old @scheduler, @scheduler)
   claim @scheduler.cpu == cpu_after(result, old @scheduler.cpu)
   claim if result is some(:started(run)) { (old @scheduler).is_right_worker(run) }

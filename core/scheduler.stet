@@ -20,6 +20,7 @@ type Scheduler {
   time: Int = 0,
   cpu: Cpu = :free,
   submission_count: Int = 0,
+  last_finish: ProofOnly<Finish?> = proof_only(none),
   pending_links: Links = Links.new(),
   ready: [Line; 2] = [Line.new(proof_only(ready_name(0))), Line.new(proof_only(ready_name(1)))],
   running_links: Links = Links.new(),
@@ -64,6 +65,8 @@ type Running {
   is_canceled: Bool = false,
 }
 
+type Finish { submission: Submission, time: Int }
+
 // Nobody holds the CPU if it's `free` or `blocked`. It's `blocked` if its last holder went to
 // sleep.
 type Cpu = held(Member) | free | blocked
@@ -72,6 +75,10 @@ type Source = idle | new | rescuer
 
 // Does the next thing that's due at the present time, if there is one.
 fn Scheduler.act(edit self) -> Event? {
+  claim if result is some(:finished(run)) {
+    @has_just_finished((old @items).get(run.item.index)?.running?.submission)
+  }
+
   claim @cpu == cpu_after(result, old @cpu)
   claim if result is some(:started(run)) { (old self).is_right_worker(run) }
   claim if not (old self).wastes_no_time() { (old self).takes_up_work(result) }
@@ -129,6 +136,10 @@ fn Scheduler.pass_time(edit self, until: Duration?) -> Bool {
 
 // Takes the CPU's holder through its steps, until it has to compute, sleeps or finishes.
 fn Scheduler.take_steps(edit self, holder: Member) -> Event? {
+  claim if result is some(:finished(run)) {
+    @has_just_finished((old @items).get(run.item.index)?.running?.submission)
+  }
+
   claim @cpu == cpu_after(result, old @cpu)
   claim keeps_queues(old @queues, @queues)
   claim if result is none { is_lull(old @items, @items) }
@@ -156,13 +167,17 @@ fn Scheduler.take_steps(edit self, holder: Member) -> Event? {
 }
 
 fn Scheduler.finish(edit self, index: Member) -> Run {
+  claim @has_just_finished((old @items).get(index)?.running?.submission)
+    and result.item.index == index
   claim keeps_queues(old @queues, @queues)
   proved require @is_sound() and @cpu == :held(index)
   claim @is_sound()
   claim accounts_for(:finished(result), old @items, @items)
 
   run = @run_of(index)
-  @queues[run.queue.index].generations.leave(@running(index).submission.generation)
+  submission = @running(index).submission
+  @last_finish = proof_only(Finish { submission, time: @time })
+  @queues[run.queue.index].generations.leave(submission.generation)
   @items[index].running = none
   @cpu = :free
   @workers.release(run.worker, @time)

@@ -296,3 +296,22 @@ proof fn rescuer_is_ready(scheduler: Scheduler) {
     sum_bounds(scheduler.items, state => Int(state.running?.worker == :rescuer), 0, 0)
   }
 }
+
+// A ticket becomes done in an event only if that's the finish of a run that it waits for.
+proof fn only_a_finish_completes(before: Pool, after: Pool, event: Event?, ticket: Ticket) {
+  require accounts_for(event, before.scheduler.items, after.scheduler.items)
+  claim if before.has_issued(ticket)
+      and after.has_issued(ticket)
+      and not before.is_done(ticket)
+      and after.is_done(ticket) {
+    event is some(:finished(run))
+      and before.scheduler.items.get(run.item.index)?.running is some(running)
+      and ticket.waits_for(running.submission)
+  }
+}
+
+proof fn idle_pool_is_done(pool: Pool, ticket: Ticket) {
+  claim if pool.has_issued(ticket) and every state in pool.scheduler.items { state.is_idle() } {
+    pool.is_done(ticket)
+  }
+}

@@ -357,3 +357,25 @@ spec fn Scheduler.needs_rescuer(self) -> Bool {
     })
     and any at in 0..@items.size { @is_startable(at) and @pending_lane(at) == :urgent }
 }
+
+// This was the last run to finish, and since then no time has passed and no run has had the CPU.
+spec fn Scheduler.has_just_finished(self, submission: Submission?) -> Bool {
+  @last_finish is some(finish)
+    and submission == finish.submission
+    and finish.time == @time
+    and @cpu == :free
+}
+
+spec fn Ticket.waits_for(self, submission: Submission) -> Bool {
+  match @goal {
+    :drained(queue, boundary) => submission.queue == queue and submission.generation < boundary
+    :stopped(_, number) => submission.number == number
+    :nothing => false
+  }
+}
+
+spec fn Pool.has_just_completed(self, ticket: Ticket) -> Bool {
+  @scheduler.last_finish is some(finish)
+    and ticket.waits_for(finish.submission)
+    and @scheduler.has_just_finished(finish.submission)
+}
