@@ -6,7 +6,7 @@
 
 pub module
 
-part core/scheduler, core/terms, core/soundness
+part core/scheduler, core/terms, core/soundness, core/lemmas
 
 import ./core/generations { Generation, Generations }
 import ./core/lines { Line, Links, Member, first_is_lowest, same_places }
@@ -323,10 +323,7 @@ pub fn Pool.next_event(edit self, until: Duration? = none) -> Event? {
   claim accounts_for(result, old @scheduler.items, @scheduler.items)
   claim if result is some(:started(run)) { (old @scheduler).is_next(run) }
   claim only_ran(old @scheduler, @scheduler)
-  claim if result is some(:finished(run)) {
-    @scheduler.has_just_finished((old @scheduler.items).get(run.item.index)?.running?.submission)
-  }
-
+  claim @scheduler.records_finish(result, old @scheduler.items)
   claim grows_only_if_needed(result, old @scheduler, @scheduler)
   claim @scheduler.cpu == cpu_after(result, old @scheduler.cpu)
   claim if result is some(:started(run)) { (old @scheduler).is_right_worker(run) }

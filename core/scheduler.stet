@@ -75,27 +75,23 @@ type Source = idle | new | rescuer
 
 // Does the next thing that's due at the present time, if there is one.
 fn Scheduler.act(edit self) -> Event? {
-  claim if result is some(:finished(run)) {
-    @has_just_finished((old @items).get(run.item.index)?.running?.submission)
-  }
-
+  proved require @is_sound()
+  claim @is_sound() and accounts_for(result, old @items, @items)
+  claim keeps_queues(old @queues, @queues)
+  claim @time == old @time and @memory == old @memory
+  claim @submission_count == old @submission_count
+  claim @records_finish(result, old @items)
   claim @cpu == cpu_after(result, old @cpu)
   claim if result is some(:started(run)) { (old self).is_right_worker(run) }
   claim if not (old self).wastes_no_time() { (old self).takes_up_work(result) }
   claim if result is none { @wastes_no_time() }
-  claim keeps_queues(old @queues, @queues)
   claim if result is none { is_lull(old @items, @items) }
   claim if result is some(:started(run)) { has_slot(old @items, run) }
-  claim @time == old @time and @memory == old @memory
-  claim @submission_count == old @submission_count
   claim if result is none {
     identical(@workers, old @workers) and identical(@queues, old @queues)
   }
 
   claim grows_only_if_needed(result, old self, self)
-  proved require @is_sound()
-  claim @is_sound()
-  claim accounts_for(result, old @items, @items)
 
   if @cpu is :held(holder) and @take_steps(holder) is some(event) { return event }
   @wake_sleepers()
@@ -109,15 +105,12 @@ fn Scheduler.act(edit self) -> Event? {
 // Moves the clock on to when something is next due, or else to `until`, and says whether something
 // is.
 fn Scheduler.pass_time(edit self, until: Duration?) -> Bool {
-  proved require @wastes_no_time()
+  proved require @is_sound() and @wastes_no_time()
+  claim @is_sound() and is_lull(old @items, @items)
+  claim identical(self, Scheduler { ..old self, time: @time, items: @items })
   claim if not result {
     @wastes_no_time() and @is_quiet_until(until?.micros() else end_of_time)
   }
-
-  claim identical(self, Scheduler { ..old self, time: @time, items: @items })
-  proved require @is_sound()
-  claim @is_sound()
-  claim is_lull(old @items, @items)
 
   var due = @workers.next_retirement() else Int.max_value()
   proof first_is_lowest(@running_links, @asleep)
@@ -136,16 +129,12 @@ fn Scheduler.pass_time(edit self, until: Duration?) -> Bool {
 
 // Takes the CPU's holder through its steps, until it has to compute, sleeps or finishes.
 fn Scheduler.take_steps(edit self, holder: Member) -> Event? {
-  claim if result is some(:finished(run)) {
-    @has_just_finished((old @items).get(run.item.index)?.running?.submission)
-  }
-
-  claim @cpu == cpu_after(result, old @cpu)
-  claim keeps_queues(old @queues, @queues)
-  claim if result is none { is_lull(old @items, @items) }
   proved require @is_sound() and @cpu == :held(holder)
-  claim @is_sound()
-  claim accounts_for(result, old @items, @items)
+  claim @is_sound() and accounts_for(result, old @items, @items)
+  claim keeps_queues(old @queues, @queues)
+  claim @records_finish(result, old @items)
+  claim @cpu == cpu_after(result, old @cpu)
+  claim if result is none { is_lull(old @items, @items) }
 
   while @running(holder).compute_left == 0 {
     invariant @is_sound() and @cpu == :held(holder) and is_lull(old @items, @items)
@@ -167,12 +156,10 @@ fn Scheduler.take_steps(edit self, holder: Member) -> Event? {
 }
 
 fn Scheduler.finish(edit self, index: Member) -> Run {
-  claim @has_just_finished((old @items).get(index)?.running?.submission)
-    and result.item.index == index
-  claim keeps_queues(old @queues, @queues)
   proved require @is_sound() and @cpu == :held(index)
-  claim @is_sound()
-  claim accounts_for(:finished(result), old @items, @items)
+  claim @is_sound() and accounts_for(:finished(result), old @items, @items)
+  claim keeps_queues(old @queues, @queues)
+  claim @records_finish(:finished(result), old @items) and result.item.index == index
 
   run = @run_of(index)
   submission = @running(index).submission
@@ -190,6 +177,8 @@ fn Scheduler.finish(edit self, index: Member) -> Run {
 }
 
 fn Scheduler.wake_sleepers(edit self) {
+  proved require @is_sound()
+  claim @is_sound()
   claim identical(self, Scheduler {
     ..old self,
     running_links: @running_links,
@@ -199,8 +188,6 @@ fn Scheduler.wake_sleepers(edit self) {
 
   claim @has_woken_all()
   claim every at in 0..@items.size { @is_awake(at) == (old self).is_awake(at) }
-  proved require @is_sound()
-  claim @is_sound()
 
   while @asleep.first() is some(sleeper) and @running_links.key(sleeper) <= @time {
     invariant @is_sound()
@@ -216,20 +203,18 @@ fn Scheduler.wake_sleepers(edit self) {
 
 // If a run that's ready should have the CPU next, starts it, or adds the worker that it needs.
 fn Scheduler.start_or_grow(edit self) -> Event? {
-  proved require @has_woken_all()
+  proved require @is_sound() and @has_woken_all()
+  claim @is_sound() and accounts_for(result, old @items, @items)
+  claim identical(@running_links, old @running_links)
+  claim identical(@queues, old @queues) and @time == old @time and @memory == old @memory
   claim @cpu == cpu_after(result, old @cpu)
   claim if result is some(:started(run)) { (old self).is_right_worker(run) }
-  claim identical(@running_links, old @running_links)
   claim if result is not none { (old self).takes_up_work(result) }
   claim if result is none { @leaves_cpu_to_awake() }
-  claim identical(@queues, old @queues) and @time == old @time and @memory == old @memory
   claim if result is none { identical(@workers, old @workers) }
   claim grows_only_if_needed(result, old self, self)
   claim if result is none { is_lull(old @items, @items) }
   claim if result is some(:started(run)) { has_slot(old @items, run) }
-  proved require @is_sound()
-  claim @is_sound()
-  claim accounts_for(result, old @items, @items)
 
   proof first_is_lowest(@running_links, @awake)
   source = try @worker_source()
@@ -258,13 +243,8 @@ fn Scheduler.worker_source(self) -> Source? {
 
 // Returns the item with the earliest submission that could start.
 fn Scheduler.first_ready(edit self, is_urgent_only: Bool) -> Member? {
-  claim identical(self, Scheduler {
-    ..old self,
-    items: @items,
-    ready: @ready,
-    pending_links: @pending_links,
-  })
-
+  proved require @is_sound()
+  claim @is_sound() and only_parks(old self, self)
   claim if result is some(index) and is_urgent_only { @pending_lane(index) == :urgent }
   claim every at in 0..@items.size {
     if @is_startable(at) and (@pending_lane(at) == :urgent or not is_urgent_only) {
@@ -272,9 +252,6 @@ fn Scheduler.first_ready(edit self, is_urgent_only: Bool) -> Member? {
     }
   }
 
-  proved require @is_sound()
-  claim @is_sound()
-  claim is_lull(old @items, @items)
   claim if result is some(index) { @is_startable(index) }
 
   urgent = @first_startable(:urgent)
@@ -290,16 +267,8 @@ fn Scheduler.first_ready(edit self, is_urgent_only: Bool) -> Member? {
 // Returns the first item in a lane that isn't still running, and parks those ahead of it.
 fn Scheduler.first_startable(edit self, lane: Lane) -> Member? {
   proved require @is_sound()
-  claim @is_sound()
-  claim is_lull(old @items, @items)
+  claim @is_sound() and only_parks(old self, self)
   claim if result is some(index) { @is_startable(index) }
-  claim identical(self, Scheduler {
-    ..old self,
-    items: @items,
-    ready: @ready,
-    pending_links: @pending_links,
-  })
-
   claim if result is some(index) { @pending_lane(index) == lane }
   claim every at in 0..@items.size {
     if @is_startable(at) and @pending_lane(at) == lane {
@@ -308,13 +277,7 @@ fn Scheduler.first_startable(edit self, lane: Lane) -> Member? {
   }
 
   loop {
-    invariant @is_sound() and is_lull(old @items, @items)
-    invariant identical(self, Scheduler {
-      ..old self,
-      items: @items,
-      ready: @ready,
-      pending_links: @pending_links,
-    })
+    invariant @is_sound() and only_parks(old self, self)
 
     proof first_is_lowest(@pending_links, @ready[Int(lane)])
     index = try @ready[Int(lane)].first()
@@ -326,11 +289,10 @@ fn Scheduler.first_startable(edit self, lane: Lane) -> Member? {
 }
 
 fn Scheduler.start(edit self, index: Member) -> Run {
+  proved require @is_sound() and @is_startable(index) and @cpu is not :held(_)
+  claim @is_sound() and accounts_for(:started(result), old @items, @items)
   claim result.item.index == index
     and (result.worker == :rescuer) == (old @workers.idle_count() == 0)
-  proved require @is_sound() and @is_startable(index) and @cpu is not :held(_)
-  claim @is_sound()
-  claim accounts_for(:started(result), old @items, @items)
 
   worker = if @workers.idle_count() > 0 { @workers.take_idle() } else { @workers.take_rescuer() }
   pending = @items[index].pending.take() else panic("only a pending item is in line")
@@ -342,8 +304,8 @@ fn Scheduler.start(edit self, index: Member) -> Run {
 
 // Gives the CPU to the earliest run that's awake, unless an earlier one holds it.
 fn Scheduler.resume(edit self) -> Event? {
-  proved require @has_woken_all() and @leaves_cpu_to_awake()
-  claim @cpu == cpu_after(result, old @cpu)
+  proved require @is_sound() and @has_woken_all() and @leaves_cpu_to_awake()
+  claim @is_sound()
   claim identical(self, Scheduler {
     ..old self,
     running_links: @running_links,
@@ -351,11 +313,10 @@ fn Scheduler.resume(edit self) -> Event? {
     cpu: @cpu,
   })
 
+  claim @cpu == cpu_after(result, old @cpu)
   claim result is none or result is some(:resumed(_))
   claim if result is none { @wastes_no_time() }
   claim if not (old self).wastes_no_time() { (old self).takes_up_work(result) }
-  proved require @is_sound()
-  claim @is_sound()
 
   proof first_is_lowest(@running_links, @awake)
   index = try @awake.first()
@@ -390,10 +351,10 @@ fn Scheduler.enqueue(edit self, index: Member, to: Queue) {
 
 // Takes back a pending run.
 fn Scheduler.withdraw(edit self, index: Member) {
-  claim same_items(old @items, @items)
-  claim keeps_queues(old @queues, @queues)
   proved require @is_sound()
   claim @is_sound()
+  claim keeps_queues(old @queues, @queues)
+  claim same_items(old @items, @items)
   claim same_running(old @items, @items, except: none)
     and same_pending(old @items, @items, except: index)
   claim @items[index].pending is none
@@ -412,13 +373,13 @@ fn Scheduler.withdraw(edit self, index: Member) {
 
 // Hands a slot straight to the first run in the backlog, so no slot is free while a run waits.
 fn Scheduler.release_slot(edit self, queue: Queue) {
-  claim keeps_queues(old @queues, @queues)
   proved require slots_agree(@items, @queues, in_hand: queue.index)
   proved require in_order(@items, @submission_count)
-  claim slots_agree(@items, @queues, in_hand: none) and in_order(@items, @submission_count)
   proved require pending_in_line(@items, @queues, @ready, @pending_links)
+  claim slots_agree(@items, @queues, in_hand: none) and in_order(@items, @submission_count)
   claim pending_in_line(@items, @queues, @ready, @pending_links)
   claim accounts_for(none, old @items, @items)
+  claim keeps_queues(old @queues, @queues)
 
   edit state = @queues[queue.index]
   proof first_is_lowest(@pending_links, state.backlog)

@@ -90,13 +90,6 @@ spec fn counted(queues: [QueueState], queue: Int, generation: Int) -> Int {
   if queues.get(queue) is some(state) { state.generations.runs_in(generation) } else { 0 }
 }
 
-// So `finish` will put each back in line.
-spec fn parked_are_running(items: [ItemState]) -> Bool {
-  every state in items {
-    if state.pending?.place == :parked { state.running is not none }
-  }
-}
-
 // Each of a queue's slots is free, held by a run or being handed on, and none is free while a run
 // is in the backlog.
 spec fn slots_agree(items: [ItemState], queues: [QueueState], in_hand: u32?) -> Bool {
@@ -146,75 +139,6 @@ spec fn ItemState.lets_in(self, pending: Pending, is_same_item: Bool) -> Bool {
     }
 }
 
-// A pending run has a slot exactly when its turn has come.
-proof fn slots_go_by_turn(scheduler: Scheduler, index: Int) {
-  require scheduler.is_sound()
-  claim if scheduler.items.get(index)?.pending is some(pending) {
-    scheduler.has_turn(pending.submission) == (pending.place != :backlog)
-  }
-
-  if scheduler.items.get(index)?.pending is some(pending) {
-    (items, queue) = (scheduler.items, pending.submission.queue.index)
-    if pending.place == :backlog {
-      sum_le(
-        items,
-        state => state.slots_in(queue),
-        state => state.runs_ahead_of(pending.submission),
-      )
-    } else {
-      rest = items.without(index)
-      sum_le(rest, state => state.runs_ahead_of(pending.submission), state => state.slots_in(queue))
-      sum_without(items, index, state => state.runs_ahead_of(pending.submission))
-      sum_without(items, index, state => state.slots_in(queue))
-    }
-  }
-}
-
-proof fn limits_are_kept(scheduler: Scheduler) {
-  require scheduler.is_sound()
-
-  about Scheduler.keeps_limits
-  claim scheduler.keeps_limits()
-
-  prove every at, queue in scheduler.queues {
-    scheduler.items.sum(state => Int(state.is_running_on(at))) <= limit_of(queue.concurrency)
-  } by {
-    sum_le(scheduler.items, state => Int(state.is_running_on(at)), state => state.slots_in(at))
-  }
-}
-
-// A run that has a slot may start.
-proof fn may_start(scheduler: Scheduler, run: Run) {
-  require scheduler.is_sound()
-  require has_slot(scheduler.items, run)
-  claim scheduler.is_next(run)
-
-  (items, index, queue) = (scheduler.items, run.item.index, run.queue.index)
-  slots_go_by_turn(scheduler, index)
-  sum_without(items, index, state => state.slots_in(queue))
-  prove every at, other in items {
-    if at != index {
-      other.slots_in(queue) + items[index].slots_in(queue)
-        <= items.sum(state => state.slots_in(queue))
-    }
-  }
-}
-
-spec fn has_slot(items: [ItemState], run: Run) -> Bool {
-  items.get(run.item.index) is some(state)
-    and state.serial == run.item.serial
-    and state.pending is some(pending)
-    and pending.submission.queue == run.queue
-    and pending.place != :backlog
-}
-
-// No run has started, finished or been given a slot.
-spec fn is_lull(before: [ItemState], after: [ItemState]) -> Bool {
-  accounts_for(none, before, after) and every at, state in before {
-    (after[at].pending?.place == :backlog) == (state.pending?.place == :backlog)
-  }
-}
-
 spec fn cancellations_hold(items: [ItemState]) -> Bool {
   every state in items {
     if state.is_canceling() { state.pending is none }
@@ -233,40 +157,43 @@ spec fn vacancies_agree(items: [ItemState], vacant: [Member]) -> Bool {
     }
 }
 
-proof fn turns_are_given(scheduler: Scheduler) {
-  require scheduler.is_sound()
-
-  about Scheduler.gives_turns
-  claim scheduler.gives_turns()
-
-  prove every at, state in scheduler.items {
-    if state.pending is some(pending) {
-      scheduler.has_turn(pending.submission) == (pending.place != :backlog)
-    }
-  } by {
-    slots_go_by_turn(scheduler, at)
+// So `finish` will put each back in line.
+spec fn parked_are_running(items: [ItemState]) -> Bool {
+  every state in items {
+    if state.pending?.place == :parked { state.running is not none }
   }
 }
 
-// If no item is running, a worker is idle and no queue is full, so any pending run could start.
-proof fn nothing_is_stranded(scheduler: Scheduler) {
-  require scheduler.is_sound() and scheduler.wastes_no_time()
-  claim if every state in scheduler.items { state.running is none } {
-    every state in scheduler.items { state.pending is none }
-  }
+// Every worker is idle or has one run, and so has the rescuer unless it's free.
+spec fn workers_agree(items: [ItemState], workers: Workers) -> Bool {
+  opaque
+  items.sum(state => Int(state.running?.worker is some(:numbered(_))))
+      == workers.count - workers.idle_count()
+    and items.sum(state => Int(state.running?.worker == :rescuer))
+      == Int(not workers.is_rescuer_free)
+}
 
-  items = scheduler.items
-  if every state in items { state.running is none } {
-    sum_bounds(items, state => Int(state.running?.worker is some(:numbered(_))), 0, 0)
-    prove scheduler.workers.idle_count() > 0
-    prove every at, state in items {
-      not scheduler.can_start(at) and not scheduler.is_startable(at)
-    }
+// What the steps promise each other.
 
-    prove every at, queue in scheduler.queues { queue.free_slots > 0 } by {
-      sum_bounds(items, state => state.slots_in(at), 0, 0)
-    }
+spec fn has_slot(items: [ItemState], run: Run) -> Bool {
+  items.get(run.item.index) is some(state)
+    and state.serial == run.item.serial
+    and state.pending is some(pending)
+    and pending.submission.queue == run.queue
+    and pending.place != :backlog
+}
+
+// No run has started, finished or been given a slot.
+spec fn is_lull(before: [ItemState], after: [ItemState]) -> Bool {
+  accounts_for(none, before, after) and every at, state in before {
+    (after[at].pending?.place == :backlog) == (state.pending?.place == :backlog)
   }
+}
+
+spec fn only_parks(before: Scheduler, after: Scheduler) -> Bool {
+  Scheduler { items, ready, pending_links, .. } = after
+  identical(after, Scheduler { ..before, items, ready, pending_links })
+    and is_lull(before.items, items)
 }
 
 spec fn Scheduler.has_woken_all(self) -> Bool {
@@ -283,35 +210,5 @@ spec fn Scheduler.leaves_cpu_to_awake(self) -> Bool {
         and (@running_number(rival) <= @pending_number(at)
           or (@workers.idle_count() == 0 and @memory == :available and @cpu == :free))
     }
-  }
-}
-
-proof fn rescuer_is_ready(scheduler: Scheduler) {
-  require scheduler.is_sound()
-  claim if scheduler.needs_rescuer() {
-    scheduler.workers.is_rescuer_free and not scheduler.wastes_no_time()
-  }
-
-  if scheduler.needs_rescuer() {
-    sum_bounds(scheduler.items, state => Int(state.running?.worker == :rescuer), 0, 0)
-  }
-}
-
-// A ticket becomes done in an event only if that's the finish of a run that it waits for.
-proof fn only_a_finish_completes(before: Pool, after: Pool, event: Event?, ticket: Ticket) {
-  require accounts_for(event, before.scheduler.items, after.scheduler.items)
-  claim if before.has_issued(ticket)
-      and after.has_issued(ticket)
-      and not before.is_done(ticket)
-      and after.is_done(ticket) {
-    event is some(:finished(run))
-      and before.scheduler.items.get(run.item.index)?.running is some(running)
-      and ticket.waits_for(running.submission)
-  }
-}
-
-proof fn idle_pool_is_done(pool: Pool, ticket: Ticket) {
-  claim if pool.has_issued(ticket) and every state in pool.scheduler.items { state.is_idle() } {
-    pool.is_done(ticket)
   }
 }

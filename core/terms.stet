@@ -2,18 +2,33 @@
 
 part of workpools
 
-spec fn Scheduler.refuses(self, item: Item, queue: Queue) -> Bool {
-  pending = @items.get(item.index)?.pending else return @is_canceling(item)
-  pending.submission.queue != queue
+// Items, and what a call may do to their runs.
+
+spec fn Scheduler.has_item(self, item: Item) -> Bool {
+  @items.get(item.index) is some(state) and state.serial == item.serial and not state.is_vacant
 }
+
+spec fn ItemState.is_idle(self) -> Bool { @pending is none and @running is none }
+
+spec fn ItemState.is_canceling(self) -> Bool { @running is some(running) and running.is_canceled }
 
 spec fn Scheduler.is_canceling(self, item: Item) -> Bool {
   @items.get(item.index) is some(state) and state.is_canceling()
 }
 
-spec fn ItemState.is_canceling(self) -> Bool { @running is some(running) and running.is_canceled }
+spec fn Scheduler.refuses(self, item: Item, queue: Queue) -> Bool {
+  pending = @items.get(item.index)?.pending else return @is_canceling(item)
+  pending.submission.queue != queue
+}
 
-spec fn ItemState.is_idle(self) -> Bool { @pending is none and @running is none }
+// The same handles are good, and each has the same steps.
+spec fn same_items(before: [ItemState], after: [ItemState]) -> Bool {
+  after.size == before.size and every at, state in before {
+    after[at].serial == state.serial
+      and after[at].is_vacant == state.is_vacant
+      and after[at].steps == state.steps
+  }
+}
 
 // Each item but `except` is running the same submission as before, or still running none, and is
 // being canceled only if it was.
@@ -59,17 +74,47 @@ spec fn accounts_for(event: Event?, before: [ItemState], after: [ItemState]) -> 
   }
 }
 
-spec fn Scheduler.current(self, queue: Int) -> Int {
-  if @queues.get(queue) is some(state) { state.generations.current() } else { 0 }
+// However many events there were, no run was added: each was there before, or was pending.
+spec fn only_ran(before: Scheduler, after: Scheduler) -> Bool {
+  after.submission_count == before.submission_count
+    and same_items(before.items, after.items)
+    and every at, was in before.items {
+      now = after.items[at]
+      (now.pending is none or now.pending?.submission == was.pending?.submission)
+        and (now.running is none
+          or (now.running?.submission == was.running?.submission
+            and now.is_canceling() == was.is_canceling())
+          or now.running?.submission == was.pending?.submission)
+    }
 }
 
-spec fn ItemState.runs_in(self, queue: Int, generation: Int) -> Int {
-  (if @pending is some(pending) and pending.submission.is_in(queue, generation) { 1 } else { 0 })
-    + if @running is some(running) and running.submission.is_in(queue, generation) { 1 } else { 0 }
+// The item at `index` had no run and has none. Every other item is just as it was, and so are the
+// queues, the lines, the workers and the clock.
+spec fn only_edits_idle_item(before: Scheduler, after: Scheduler, index: Int) -> Bool {
+  Scheduler { items, vacant, pending_links, running_links, .. } = after
+  identical(after, Scheduler { ..before, items, vacant, pending_links, running_links })
+    and same_places(before.pending_links, pending_links, except: index)
+    and same_places(before.running_links, running_links, except: index)
+    and items.size == max(before.items.size, index + 1)
+    and index <= before.items.size
+    and items.get(index) is some(state)
+    and state.is_idle()
+    and every at, was in before.items {
+      if at == index { was.is_idle() } else { identical(items[at], was) }
+    }
 }
 
-spec fn Submission.is_in(self, queue: Int, generation: Int) -> Bool {
-  @queue.index == queue and @generation == generation
+// Order and limits.
+
+// Queues are never removed, and keep the settings that they were added with. A later submission
+// never joins a generation that a flush has closed, and one that has drained stays so.
+spec fn keeps_queues(before: [QueueState], after: [QueueState]) -> Bool {
+  after.size >= before.size and every at, queue in before {
+    after[at].concurrency == queue.concurrency
+      and after[at].lane == queue.lane
+      and after[at].generations.current() >= queue.generations.current()
+      and after[at].generations.drained_to() >= queue.generations.drained_to()
+  }
 }
 
 // A pool can't have enough runs at once to reach a concurrent queue's limit.
@@ -89,20 +134,35 @@ spec fn ItemState.is_running_on(self, queue: Int) -> Bool {
   @running is some(running) and running.submission.queue.index == queue
 }
 
-// How many of this item's runs went to the same queue as a submission, and before it.
-spec fn ItemState.runs_ahead_of(self, later: Submission) -> Int {
-  Int(@pending is some(pending) and pending.submission.is_ahead_of(later))
-    + Int(@running is some(running) and running.submission.is_ahead_of(later))
+spec fn ItemState.is_all_before(self, number: Int) -> Bool {
+  (if @pending is some(pending) { pending.submission.number < number })
+    and if @running is some(running) { running.submission.number < number }
 }
 
 spec fn Submission.is_ahead_of(self, later: Submission) -> Bool {
   @queue == later.queue and @number < later.number
 }
 
+// How many of this item's runs went to the same queue as a submission, and before it.
+spec fn ItemState.runs_ahead_of(self, later: Submission) -> Int {
+  Int(@pending is some(pending) and pending.submission.is_ahead_of(later))
+    + Int(@running is some(running) and running.submission.is_ahead_of(later))
+}
+
 // Fewer of its queue's earlier runs are unfinished than the queue's limit.
 spec fn Scheduler.has_turn(self, submission: Submission) -> Bool {
   @queues.get(submission.queue.index) is some(queue)
     and @items.sum(state => state.runs_ahead_of(submission)) < limit_of(queue.concurrency)
+}
+
+// A run is in the backlog only until its turn comes.
+spec fn Scheduler.gives_turns(self) -> Bool {
+  opaque
+  every state in @items {
+    if state.pending is some(pending) {
+      @has_turn(pending.submission) == (pending.place != :backlog)
+    }
+  }
 }
 
 // No queue has more runs in progress than its limit.
@@ -133,31 +193,19 @@ spec fn Scheduler.is_next(self, run: Run) -> Bool {
     }
 }
 
-// Queues are never removed, and keep the settings that they were added with. A later submission
-// never joins a generation that a flush has closed, and one that has drained stays so.
-spec fn keeps_queues(before: [QueueState], after: [QueueState]) -> Bool {
-  after.size >= before.size and every at, queue in before {
-    after[at].concurrency == queue.concurrency
-      and after[at].lane == queue.lane
-      and after[at].generations.current() >= queue.generations.current()
-      and after[at].generations.drained_to() >= queue.generations.drained_to()
-  }
+// Tickets.
+
+spec fn Scheduler.current(self, queue: Int) -> Int {
+  if @queues.get(queue) is some(state) { state.generations.current() } else { 0 }
 }
 
-spec fn ItemState.is_all_before(self, number: Int) -> Bool {
-  (if @pending is some(pending) { pending.submission.number < number })
-    and if @running is some(running) { running.submission.number < number }
+spec fn Submission.is_in(self, queue: Int, generation: Int) -> Bool {
+  @queue.index == queue and @generation == generation
 }
 
-// The pool grows by one worker at a time, and only if it has none that's running or idle.
-spec fn grows_only_if_needed(event: Event?, before: Scheduler, after: Scheduler) -> Bool {
-  if after.workers.count > before.workers.count {
-    event is some(:worker_added(_))
-      and after.workers.count == before.workers.count + 1
-      and before.cpu is not :held(_)
-      and before.workers.idle_count() == 0
-      and after.memory == :available
-  }
+spec fn ItemState.runs_in(self, queue: Int, generation: Int) -> Int {
+  (if @pending is some(pending) and pending.submission.is_in(queue, generation) { 1 } else { 0 })
+    + if @running is some(running) and running.submission.is_in(queue, generation) { 1 } else { 0 }
 }
 
 // What's true of a ticket from when `flush` or `cancel` returns it.
@@ -189,75 +237,35 @@ spec fn keeps_tickets(before: Pool, after: Pool) -> Bool {
   }
 }
 
-// However many events there were, no run was added: each was there before, or was pending.
-spec fn only_ran(before: Scheduler, after: Scheduler) -> Bool {
-  after.submission_count == before.submission_count
-    and same_items(before.items, after.items)
-    and every at, was in before.items {
-      now = after.items[at]
-      (now.pending is none or now.pending?.submission == was.pending?.submission)
-        and (now.running is none
-          or (now.running?.submission == was.running?.submission
-            and now.is_canceling() == was.is_canceling())
-          or now.running?.submission == was.pending?.submission)
-    }
-}
-
-spec fn Scheduler.has_item(self, item: Item) -> Bool {
-  @items.get(item.index) is some(state) and state.serial == item.serial and not state.is_vacant
-}
-
-// The same handles are good, and each has the same steps.
-spec fn same_items(before: [ItemState], after: [ItemState]) -> Bool {
-  after.size == before.size and every at, state in before {
-    after[at].serial == state.serial
-      and after[at].is_vacant == state.is_vacant
-      and after[at].steps == state.steps
+spec fn Ticket.waits_for(self, submission: Submission) -> Bool {
+  match @goal {
+    :drained(queue, boundary) => submission.queue == queue and submission.generation < boundary
+    :stopped(_, number) => submission.number == number
+    :nothing => false
   }
 }
 
-// The item at `index` had no run and has none. Every other item is just as it was, and so are the
-// queues, the lines, the workers and the clock.
-spec fn only_edits_idle_item(before: Scheduler, after: Scheduler, index: Int) -> Bool {
-  Scheduler { items, vacant, pending_links, running_links, .. } = after
-  identical(after, Scheduler { ..before, items, vacant, pending_links, running_links })
-    and same_places(before.pending_links, pending_links, except: index)
-    and same_places(before.running_links, running_links, except: index)
-    and items.size == max(before.items.size, index + 1)
-    and index <= before.items.size
-    and items.get(index) is some(state)
-    and state.is_idle()
-    and every at, was in before.items {
-      if at == index { was.is_idle() } else { identical(items[at], was) }
-    }
+// This was the last run to finish, and since then no time has passed and no run has had the CPU.
+spec fn Scheduler.has_just_finished(self, submission: Submission?) -> Bool {
+  @last_finish is some(finish)
+    and submission == finish.submission
+    and finish.time == @time
+    and @cpu == :free
 }
 
-// Every worker is idle or has one run, and so has the rescuer unless it's free.
-spec fn workers_agree(items: [ItemState], workers: Workers) -> Bool {
-  opaque
-  items.sum(state => Int(state.running?.worker is some(:numbered(_))))
-      == workers.count - workers.idle_count()
-    and items.sum(state => Int(state.running?.worker == :rescuer))
-      == Int(not workers.is_rescuer_free)
-}
-
-// A run is in the backlog only until its turn comes.
-spec fn Scheduler.gives_turns(self) -> Bool {
-  opaque
-  every state in @items {
-    if state.pending is some(pending) {
-      @has_turn(pending.submission) == (pending.place != :backlog)
-    }
+spec fn Scheduler.records_finish(self, event: Event?, before: [ItemState]) -> Bool {
+  if event is some(:finished(run)) {
+    @has_just_finished(before.get(run.item.index)?.running?.submission)
   }
 }
 
-// The item's pending run has had its turn come, and isn't waiting for an earlier run of the item.
-spec fn Scheduler.is_startable(self, index: Int) -> Bool {
-  @items.get(index) is some(state)
-    and state.pending is some(pending)
-    and pending.place != :backlog
-    and state.running is none
+spec fn Pool.has_just_completed(self, ticket: Ticket) -> Bool {
+  @scheduler.last_finish is some(finish)
+    and ticket.waits_for(finish.submission)
+    and @scheduler.has_just_finished(finish.submission)
 }
+
+// Who gets the CPU and the workers.
 
 spec fn Scheduler.pending_lane(self, index: Int) -> Lane? {
   @queues.get((try @items.get(index)?.pending).submission.queue.index)?.lane
@@ -269,6 +277,14 @@ spec fn Scheduler.pending_number(self, index: Int) -> Int {
 
 spec fn Scheduler.running_number(self, index: Int) -> Int {
   @items.get(index)?.running?.submission.number else 0
+}
+
+// The item's pending run has had its turn come, and isn't waiting for an earlier run of the item.
+spec fn Scheduler.is_startable(self, index: Int) -> Bool {
+  @items.get(index) is some(state)
+    and state.pending is some(pending)
+    and pending.place != :backlog
+    and state.running is none
 }
 
 // All that the item's pending run lacks is the CPU.
@@ -317,15 +333,14 @@ spec fn Scheduler.takes_up_work(self, event: Event?) -> Bool {
   }
 }
 
-// A run gets the rescuer just when no worker is idle, and then it's urgent and memory is exhausted.
-spec fn Scheduler.is_right_worker(self, run: Run) -> Bool {
-  if @workers.idle_count() > 0 {
-    run.worker != :rescuer
-  } else {
-    run.worker == :rescuer
-      and @memory == :exhausted
-      and @queues.get(run.queue.index)?.lane == :urgent
-  }
+// The run that has the CPU, if one does, computes past this time, and each sleeper sleeps past it.
+spec fn Scheduler.is_quiet_until(self, time: Int) -> Bool {
+  (if @cpu is :held(holder) {
+    @items.get(holder)?.running is some(running) and @time + running.compute_left > time
+  })
+    and every at in 0..@items.size {
+      if @running_links.is_in(asleep_name, at) { @sleeps_past(at, time) }
+    }
 }
 
 spec fn cpu_after(event: Event?, before: Cpu) -> Cpu {
@@ -337,14 +352,26 @@ spec fn cpu_after(event: Event?, before: Cpu) -> Cpu {
   }
 }
 
-// The run that has the CPU, if one does, computes past this time, and each sleeper sleeps past it.
-spec fn Scheduler.is_quiet_until(self, time: Int) -> Bool {
-  (if @cpu is :held(holder) {
-    @items.get(holder)?.running is some(running) and @time + running.compute_left > time
-  })
-    and every at in 0..@items.size {
-      if @running_links.is_in(asleep_name, at) { @sleeps_past(at, time) }
-    }
+// The pool grows by one worker at a time, and only if it has none that's running or idle.
+spec fn grows_only_if_needed(event: Event?, before: Scheduler, after: Scheduler) -> Bool {
+  if after.workers.count > before.workers.count {
+    event is some(:worker_added(_))
+      and after.workers.count == before.workers.count + 1
+      and before.cpu is not :held(_)
+      and before.workers.idle_count() == 0
+      and after.memory == :available
+  }
+}
+
+// A run gets the rescuer just when no worker is idle, and then it's urgent and memory is exhausted.
+spec fn Scheduler.is_right_worker(self, run: Run) -> Bool {
+  if @workers.idle_count() > 0 {
+    run.worker != :rescuer
+  } else {
+    run.worker == :rescuer
+      and @memory == :exhausted
+      and @queues.get(run.queue.index)?.lane == :urgent
+  }
 }
 
 // No worker is idle or can be added, every run in progress is asleep on one of them, and an urgent
@@ -356,26 +383,4 @@ spec fn Scheduler.needs_rescuer(self) -> Bool {
       if state.running is some(running) { running.worker != :rescuer and @sleeps_past(at, @time) }
     })
     and any at in 0..@items.size { @is_startable(at) and @pending_lane(at) == :urgent }
-}
-
-// This was the last run to finish, and since then no time has passed and no run has had the CPU.
-spec fn Scheduler.has_just_finished(self, submission: Submission?) -> Bool {
-  @last_finish is some(finish)
-    and submission == finish.submission
-    and finish.time == @time
-    and @cpu == :free
-}
-
-spec fn Ticket.waits_for(self, submission: Submission) -> Bool {
-  match @goal {
-    :drained(queue, boundary) => submission.queue == queue and submission.generation < boundary
-    :stopped(_, number) => submission.number == number
-    :nothing => false
-  }
-}
-
-spec fn Pool.has_just_completed(self, ticket: Ticket) -> Bool {
-  @scheduler.last_finish is some(finish)
-    and ticket.waits_for(finish.submission)
-    and @scheduler.has_just_finished(finish.submission)
 }
