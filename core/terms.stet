@@ -88,6 +88,14 @@ spec fn only_ran(before: Scheduler, after: Scheduler) -> Bool {
     }
 }
 
+// No time has passed, and the CPU, the workers and the sleepers are as they were.
+spec fn runs_nothing(before: Scheduler, after: Scheduler) -> Bool {
+  after.time == before.time
+    and after.cpu == before.cpu
+    and identical(after.workers, before.workers)
+    and same_places(before.running_links, after.running_links, except: before.items.size)
+}
+
 // The item at `index` had no run and has none. Every other item is just as it was, and so are the
 // queues, the lines, the workers and the clock.
 spec fn only_edits_idle_item(before: Scheduler, after: Scheduler, index: Int) -> Bool {
