@@ -6,7 +6,7 @@
 
 pub module
 
-part core/scheduler, core/terms, core/soundness, core/lemmas
+part core/scheduler, core/terms, core/soundness, core/lemmas, core/progress
 
 import ./core/generations { Generation, Generations }
 import ./core/lines { Line, Links, Member, first_is_lowest, same_places }
@@ -268,6 +268,7 @@ pub fn Pool.is_done(self, ticket: Ticket) -> Bool {
 
 // Runs until a ticket is done, and stops right there.
 pub fn Pool.wait(edit self, ticket: Ticket) fails OutOfTime {
+  claim terminates
   claim only_ran(old @scheduler, @scheduler)
   claim if succeeds { @is_done(ticket) }
   claim if (old self).has_issued(ticket) and fails { not @is_done(ticket) }
@@ -303,6 +304,7 @@ pub fn Pool.wait(edit self, ticket: Ticket) fails OutOfTime {
 
     invariant only_ran(old @scheduler, @scheduler)
       and keeps_queues(old @scheduler.queues, @scheduler.queues)
+    decreases (work_left(@scheduler.items), @scheduler.handovers_left(), @worker_count())
 
     spec before = self
     event = @next_event()
@@ -323,6 +325,8 @@ pub fn Pool.set_memory(edit self, memory: Memory) {
 // Runs until something happens, and returns it. If nothing will by the time `until`, it moves the
 // clock on to that time and returns none. With no `until`, it returns none once nothing ever will.
 pub fn Pool.next_event(edit self, until: Duration? = none) -> Event? {
+  claim terminates
+  claim if result is not none { makes_progress(old @scheduler, @scheduler) }
   claim accounts_for(result, old @scheduler.items, @scheduler.items)
   claim if result is some(:started(run)) { (old @scheduler).is_next(run) }
   claim only_ran(old @scheduler, @scheduler)
@@ -362,6 +366,8 @@ pub fn Pool.next_event(edit self, until: Duration? = none) -> Event? {
       and @scheduler.memory == old @scheduler.memory
     invariant @scheduler.cpu == old @scheduler.cpu
     invariant (old @scheduler).wastes_no_time() or identical(self, old self)
+    invariant work_left(@scheduler.items) <= work_left(old @scheduler.items)
+    decreases max((until?.micros() else end_of_time) - @scheduler.time, 0)
 
     if @scheduler.act() is some(event) {
       proof if event is :started(run) { may_start(old @scheduler, run) }
@@ -377,12 +383,14 @@ pub fn Pool.next_event(edit self, until: Duration? = none) -> Event? {
 
 // Lets some time pass.
 pub fn Pool.advance(edit self, span: Span) {
+  claim terminates
   claim only_ran(old @scheduler, @scheduler)
 
   until = @now() + span
   while @next_event(until) is not none {
     invariant only_ran(old @scheduler, @scheduler)
       and keeps_queues(old @scheduler.queues, @scheduler.queues)
+    decreases (work_left(@scheduler.items), @scheduler.handovers_left(), @worker_count())
   }
 }
 

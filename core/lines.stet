@@ -74,6 +74,7 @@ pub fn Links.key(self, member: Member) -> Int {
 pub fn Links.join(edit self, edit line: Line, member: Member, key: Int) {
   proved require @agrees_with(line) and @line_of(member) is none
   claim never allocates
+  claim terminates
   claim @is_in(line.name, member) and @key_of(member) == key
   claim @size() == (old self).size() and same_places(old self, self, except: member)
   claim @agrees_with(line) and line.name == old line.name
@@ -96,6 +97,7 @@ pub fn Links.join(edit self, edit line: Line, member: Member, key: Int) {
 pub fn Links.leave(edit self, edit line: Line, member: Member) {
   proved require @agrees_with(line) and @is_in(line.name, member)
   claim never allocates
+  claim terminates
   claim @line_of(member) is none
   claim @size() == (old self).size() and same_places(old self, self, except: member)
   claim @agrees_with(line) and line.name == old line.name
@@ -169,6 +171,8 @@ fn Links.merge_siblings(edit self, first: Member) -> Member {
     invariant tree == nobody or @has_role(tree, :head)
     invariant is_regrouping(old self, self, first, tree, stack) and @is_stack(pairs, stack)
     invariant (first == nobody) == (tree == nobody and pairs == nobody)
+    invariant stack.size <= @size()
+    decreases @size() - stack.size
 
     second = @nodes[tree].sibling
     rest = @nodes[second].sibling
@@ -176,6 +180,7 @@ fn Links.merge_siblings(edit self, first: Member) -> Member {
     pair = @merge(tree, second)
     @nodes[pair].sibling = pairs
     spec stack = stack + [pair]
+    proof pigeonhole_in_range(stack, top => Int(top), 0, @size())
     pairs = pair
     tree = rest
   }
@@ -186,6 +191,7 @@ fn Links.merge_siblings(edit self, first: Member) -> Member {
     invariant tree == nobody or @has_role(tree, :top)
     invariant is_regrouping(old self, self, first, tree, stack) and @is_stack(pairs, stack)
     invariant (first == nobody) == (tree == nobody and pairs == nobody)
+    decreases stack.size
 
     pair = pairs
     pairs = @nodes[pair].sibling

@@ -19,7 +19,7 @@ type Scheduler {
   memory: Memory = :available,
   time: Int = 0,
   cpu: Cpu = :free,
-  submission_count: Int = 0,
+  submission_count: Count = 0,
   last_finish: ProofOnly<Finish?> = proof_only(none),
   pending_links: Links = Links.new(),
   ready: [Line; 2] = [Line.new(proof_only(ready_name(0))), Line.new(proof_only(ready_name(1)))],
@@ -49,7 +49,9 @@ type ItemState {
   running: Running? = none,
 }
 
-type Submission { number: Int, queue: Queue, generation: Generation }
+type Count = Int where it >= 0
+
+type Submission { number: Count, queue: Queue, generation: Generation }
 
 type Pending { submission: Submission, place: Place }
 
@@ -61,7 +63,7 @@ type Running {
   submission: Submission,
   worker: Worker,
   next_step: Size = 0,
-  compute_left: Int = 0,
+  compute_left: Count = 0,
   is_canceled: Bool = false,
 }
 
@@ -76,7 +78,16 @@ type Source = idle | new | rescuer
 // Does the next thing that's due at the present time, if there is one.
 fn Scheduler.act(edit self) -> Event? {
   proved require @is_sound()
+  claim terminates
   claim @is_sound() and accounts_for(result, old @items, @items)
+  claim if result is none {
+    work_left(@items) <= work_left(old @items)
+      and @is_quiet_until(@time)
+      and not @has_retirement_due()
+  } else {
+    makes_progress(old self, self)
+  }
+
   claim keeps_queues(old @queues, @queues)
   claim @time == old @time and @memory == old @memory
   claim @submission_count == old @submission_count
@@ -107,6 +118,11 @@ fn Scheduler.act(edit self) -> Event? {
 fn Scheduler.pass_time(edit self, until: Duration?) -> Bool {
   proved require @is_sound() and @wastes_no_time()
   claim @is_sound() and is_lull(old @items, @items)
+  claim if result and (old self).is_quiet_until(old @time) and not (old self).has_retirement_due() {
+    old @time < @time <= (until?.micros() else end_of_time)
+  }
+
+  claim work_left(@items) == work_left(old @items)
   claim identical(self, Scheduler { ..old self, time: @time, items: @items })
   claim if not result {
     @wastes_no_time() and @is_quiet_until(until?.micros() else end_of_time)
@@ -130,7 +146,10 @@ fn Scheduler.pass_time(edit self, until: Duration?) -> Bool {
 // Takes the CPU's holder through its steps, until it has to compute, sleeps or finishes.
 fn Scheduler.take_steps(edit self, holder: Member) -> Event? {
   proved require @is_sound() and @cpu == :held(holder)
+  claim terminates
   claim @is_sound() and accounts_for(result, old @items, @items)
+  claim work_left(@items) < work_left(old @items) or (result is none and identical(self, old self))
+  claim if result is none { @items.get(holder)?.running?.compute_left != 0 }
   claim keeps_queues(old @queues, @queues)
   claim @records_finish(result, old @items)
   claim @cpu == cpu_after(result, old @cpu)
@@ -138,6 +157,8 @@ fn Scheduler.take_steps(edit self, holder: Member) -> Event? {
 
   while @running(holder).compute_left == 0 {
     invariant @is_sound() and @cpu == :held(holder) and is_lull(old @items, @items)
+    invariant work_left(@items) < work_left(old @items) or identical(self, old self)
+    decreases work_left(@items)
 
     step =
       @items[holder].steps.get(@running(holder).next_step) else return :finished(@finish(holder))
@@ -158,6 +179,7 @@ fn Scheduler.take_steps(edit self, holder: Member) -> Event? {
 fn Scheduler.finish(edit self, index: Member) -> Run {
   proved require @is_sound() and @cpu == :held(index)
   claim @is_sound() and accounts_for(:finished(result), old @items, @items)
+  claim work_left(@items) < work_left(old @items)
   claim keeps_queues(old @queues, @queues)
   claim @records_finish(:finished(result), old @items) and result.item.index == index
 
@@ -178,6 +200,7 @@ fn Scheduler.finish(edit self, index: Member) -> Run {
 
 fn Scheduler.wake_sleepers(edit self) {
   proved require @is_sound()
+  claim terminates
   claim @is_sound()
   claim identical(self, Scheduler {
     ..old self,
@@ -192,10 +215,18 @@ fn Scheduler.wake_sleepers(edit self) {
   while @asleep.first() is some(sleeper) and @running_links.key(sleeper) <= @time {
     invariant @is_sound()
     invariant every at in 0..@items.size { @is_awake(at) == (old self).is_awake(at) }
+    decreases range_list(0, @items.size).count(at => @running_links.is_in(asleep_name, at))
 
+    spec links = @running_links
     proof first_is_lowest(@running_links, @asleep)
     @running_links.leave(edit @asleep, sleeper)
     @make_awake(sleeper)
+    proof count_differs_at(
+      range_list(0, @items.size),
+      sleeper,
+      at => links.is_in(asleep_name, at),
+      at => @running_links.is_in(asleep_name, at),
+    )
   }
 
   proof first_is_lowest(@running_links, @asleep)
@@ -205,6 +236,7 @@ fn Scheduler.wake_sleepers(edit self) {
 fn Scheduler.start_or_grow(edit self) -> Event? {
   proved require @is_sound() and @has_woken_all()
   claim @is_sound() and accounts_for(result, old @items, @items)
+  claim if result is none { only_parks(old self, self) } else { makes_progress(old self, self) }
   claim identical(@running_links, old @running_links)
   claim identical(@queues, old @queues) and @time == old @time and @memory == old @memory
   claim @cpu == cpu_after(result, old @cpu)
@@ -267,6 +299,7 @@ fn Scheduler.first_ready(edit self, is_urgent_only: Bool) -> Member? {
 // Returns the first item in a lane that isn't still running, and parks those ahead of it.
 fn Scheduler.first_startable(edit self, lane: Lane) -> Member? {
   proved require @is_sound()
+  claim terminates
   claim @is_sound() and only_parks(old self, self)
   claim if result is some(index) { @is_startable(index) }
   claim if result is some(index) { @pending_lane(index) == lane }
@@ -278,6 +311,7 @@ fn Scheduler.first_startable(edit self, lane: Lane) -> Member? {
 
   loop {
     invariant @is_sound() and only_parks(old self, self)
+    decreases @items.count(state => state.pending?.place == :ready)
 
     proof first_is_lowest(@pending_links, @ready[Int(lane)])
     index = try @ready[Int(lane)].first()
@@ -291,6 +325,7 @@ fn Scheduler.first_startable(edit self, lane: Lane) -> Member? {
 fn Scheduler.start(edit self, index: Member) -> Run {
   proved require @is_sound() and @is_startable(index) and @cpu is not :held(_)
   claim @is_sound() and accounts_for(:started(result), old @items, @items)
+  claim work_left(@items) < work_left(old @items)
   claim result.item.index == index
     and (result.worker == :rescuer) == (old @workers.idle_count() == 0)
 
@@ -306,6 +341,7 @@ fn Scheduler.start(edit self, index: Member) -> Run {
 fn Scheduler.resume(edit self) -> Event? {
   proved require @is_sound() and @has_woken_all() and @leaves_cpu_to_awake()
   claim @is_sound()
+  claim if result is none { identical(self, old self) } else { makes_progress(old self, self) }
   claim identical(self, Scheduler {
     ..old self,
     running_links: @running_links,

@@ -113,13 +113,16 @@ spec fn ItemState.slots_in(self, queue: Int) -> Int {
   Int(@is_running_on(queue)) + Int(@is_pending_on(queue) and @pending?.place != :backlog)
 }
 
-// No two pending runs have one number, and a queue's runs get their slots in order of number.
+// No two runs have one number, and a queue's runs get their slots in order of number.
 spec fn in_order(items: [ItemState], submission_count: Int) -> Bool {
   opaque
   (every state in items { state.is_all_before(submission_count + 1) })
     and every at, state in items {
       every other_at, other in items {
-        if state.pending is some(pending) { other.lets_in(pending, is_same_item: other_at == at) }
+        (if state.pending is some(pending) { other.lets_in(pending, is_same_item: other_at == at) })
+          and if state.running is some(running) and other_at != at {
+            other.running?.submission.number != running.submission.number
+          }
       }
     }
 }
@@ -194,6 +197,8 @@ spec fn only_parks(before: Scheduler, after: Scheduler) -> Bool {
   Scheduler { items, ready, pending_links, .. } = after
   identical(after, Scheduler { ..before, items, ready, pending_links })
     and is_lull(before.items, items)
+    and work_left(items) == work_left(before.items)
+    and every at, state in before.items { identical(items[at].running, state.running) }
 }
 
 spec fn Scheduler.has_woken_all(self) -> Bool {
