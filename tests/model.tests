@@ -160,6 +160,7 @@ fn Pair.cancel(edit self, item: Size) {
   if @model.job_of(item, :pending) is some(at) { @model.jobs[at].phase = :over }
   if @model.job_of(item, :started) is some(at) { @model.jobs[at].is_canceled = true }
   @tickets.push((cancellation.ticket, @model.unfinished(job => job.item == item)))
+  @try_wait()
 }
 
 fn Pair.step(edit self, until: Int) -> Bool {
@@ -167,6 +168,18 @@ fn Pair.step(edit self, until: Int) -> Bool {
   expect event == @model.next_event(until, @rig)
   @compare()
   event is not none
+}
+
+// Waits for the newest ticket in a copy, which has to stop at the same event as the model does.
+fn Pair.try_wait(self) {
+  var pair = copy self
+  (ticket, jobs) = @tickets.last() else panic("the caller has added a ticket")
+  pair.rig.pool.wait(ticket)
+  while jobs.any(at => pair.model.jobs[at].phase != :over) {
+    expect pair.model.next_event(@model.time + 1000, @rig) is not none
+  }
+
+  pair.compare()
 }
 
 fn Pair.compare(self) {
@@ -192,16 +205,24 @@ test "a pool agrees with the plain version, event for event" (seed: u64) {
       :flush(queue) => {
         jobs = pair.model.unfinished(job => job.queue == queue)
         pair.tickets.push((pair.rig.pool.flush(pair.rig.queues[queue]), jobs))
+        pair.try_wait()
       }
       :cancel(item) => pair.cancel(item)
+      :renew(item) => {
+        is_idle = pair.model.unfinished(job => job.item == item).is_empty()
+        expect pair.rig.renew(item, scenario.scripts[item]) == is_idle
+      }
       :set_memory(memory) => {
         pair.rig.pool.set_memory(memory)
         pair.model.memory = memory
       }
       :step(span) => _ = pair.step(pair.model.time + span)
       :advance(span) => {
+        var in_one_call = copy pair.rig
+        in_one_call.pool.advance(span * 1us)
         until = pair.model.time + span
         while pair.step(until) {}
+        Pair { ..pair, rig: in_one_call }.compare()
       }
     }
 

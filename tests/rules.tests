@@ -88,6 +88,12 @@ fn Watcher.obey(edit self, command: Command) {
       @owed.retain(((other, _)) => other != item)
       @see_cancellations()
     }
+    :renew(at) => {
+      item = @rig.items[at]
+      is_busy =
+        @owed.any(((other, _)) => other == item) or @in_progress.any(((run, _)) => run.item == item)
+      expect @rig.renew(at, @scenario.scripts[at]) != is_busy
+    }
     :set_memory(memory) => {
       pool.set_memory(memory)
       @memory = memory
@@ -117,7 +123,7 @@ fn obey(edit rig: Rig, command: Command, ticket: Ticket? = none) -> Duration? {
     :submit(item, queue) => _ = pool.submit(rig.items[item], rig.queues[queue]) catch _ { false }
     :flush(queue) => _ = pool.flush(rig.queues[queue])
     :cancel(item) => _ = pool.cancel(rig.items[item])
-    :set_memory(_) => {}
+    :renew(_) | :set_memory(_) => {}
     :step(span) | :advance(span) => {
       until = pool.now() + span * 1us
       while pool.next_event(until) is not none {

@@ -11,6 +11,7 @@ pub type Command =
   | submit(Size, Size)
   | flush(Size)
   | cancel(Size)
+  | renew(Size)
   | set_memory(Memory)
   | step(Size)
   | advance(Size)
@@ -32,12 +33,13 @@ pub fn Scenario.new(seed: u64) -> Scenario {
 
   // Some pools are swamped, and others are mostly idle.
   pace = 2 + rng.below(12)
-  commands = List.filled_by(200, _ => match rng.below(20) {
+  commands = List.filled_by(210, _ => match rng.below(21) {
     0..=8 => Command.submit(rng.below(scripts.size), rng.below(queues.size))
     9 | 10 => :flush(rng.below(queues.size))
     11 => :cancel(rng.below(scripts.size))
     12 => :set_memory(if rng.below(2) == 0 { :available } else { :exhausted })
     13..=16 => :step(rng.below(pace))
+    17 => :renew(rng.below(scripts.size))
     else => :advance(rng.below(pace))
   })
 
@@ -49,6 +51,16 @@ pub fn Scenario.rig(self) -> Rig {
   items = @scripts.map(steps => pool.add_item(steps))
   queues = @queues.map(plan => pool.add_queue(plan.concurrency, plan.is_urgent))
   Rig { pool, items, queues }
+}
+
+// Removes an item and adds one with the same steps, unless it's busy. It also adds a queue and an
+// item that get no work, so that the pool's tables grow while runs are in them.
+pub fn Rig.renew(edit self, at: Size, steps: [Step]) -> Bool {
+  _ = @pool.add_queue(:ordered)
+  _ = @pool.add_item([])
+  @pool.remove_item(@items[at]) catch _ { return false }
+  @items[at] = @pool.add_item(steps)
+  true
 }
 
 // Whether a queue lets a run be in progress beside this many others.
