@@ -84,6 +84,7 @@ OutOfTime is Shown {
 // The scheduler's helpers pass through states that break these claims, so they're made here.
 pub type Pool { scheduler: Scheduler }
   claim @scheduler.is_sound()
+  // These two follow from soundness, and are here for the reader.
   claim @scheduler.keeps_limits() and @scheduler.gives_turns()
   claim every pub method { keeps_tickets(old self, self) }
   claim every pub method except [add_item, remove_item] {
@@ -291,19 +292,7 @@ pub fn Pool.wait(edit self, ticket: Ticket) fails OutOfTime {
   }
 
   while not @is_done(ticket) {
-    invariant if (old self).has_issued(ticket) and (old self).is_done(ticket) {
-      identical(self, old self)
-    }
-
     invariant if (old self).has_issued(ticket) { @has_issued(ticket) }
-    invariant if (old self).has_issued(ticket)
-        and not (old self).is_done(ticket)
-        and @is_done(ticket) {
-      @has_just_completed(ticket)
-    }
-
-    invariant only_ran(old @scheduler, @scheduler)
-      and keeps_queues(old @scheduler.queues, @scheduler.queues)
     decreases (work_left(@scheduler.items), @scheduler.handovers_left(), @worker_count())
 
     spec before = self
@@ -358,15 +347,12 @@ pub fn Pool.next_event(edit self, until: Duration? = none) -> Event? {
 
   proof rescuer_is_ready(@scheduler)
   loop {
-    invariant @scheduler.is_sound()
-      and @scheduler.submission_count == old @scheduler.submission_count
     invariant is_lull(old @scheduler.items, @scheduler.items)
     invariant identical(@scheduler.queues, old @scheduler.queues)
     invariant identical(@scheduler.workers, old @scheduler.workers)
       and @scheduler.memory == old @scheduler.memory
     invariant @scheduler.cpu == old @scheduler.cpu
     invariant (old @scheduler).wastes_no_time() or identical(self, old self)
-    invariant work_left(@scheduler.items) <= work_left(old @scheduler.items)
     decreases max((until?.micros() else end_of_time) - @scheduler.time, 0)
 
     if @scheduler.act() is some(event) {
@@ -388,8 +374,6 @@ pub fn Pool.advance(edit self, span: Span) {
 
   until = @now() + span
   while @next_event(until) is not none {
-    invariant only_ran(old @scheduler, @scheduler)
-      and keeps_queues(old @scheduler.queues, @scheduler.queues)
     decreases (work_left(@scheduler.items), @scheduler.handovers_left(), @worker_count())
   }
 }

@@ -125,7 +125,5 @@ proof fn is_under_root(links: Links, line: Line, member: Int) {
         or links.key_of(line.root) <= links.tags.of[member].floor <= links.key_of(member))
   }
 
-  unfold links.agrees_with(line)
-  unfold is_forest(links.nodes, links.tags.of)
   if links.has_role(member, :linked) { is_under_root(links, line, links.nodes[member].before) }
 }

@@ -21,7 +21,6 @@ proof fn slots_go_by_turn(scheduler: Scheduler, index: Int) {
       rest = items.without(index)
       sum_le(rest, state => state.runs_ahead_of(pending.submission), state => state.slots_in(queue))
       sum_without(items, index, state => state.runs_ahead_of(pending.submission))
-      sum_without(items, index, state => state.slots_in(queue))
     }
   }
 }
@@ -46,12 +45,6 @@ proof fn limits_are_kept(scheduler: Scheduler) {
 
   about Scheduler.keeps_limits
   claim scheduler.keeps_limits()
-
-  prove every at, queue in scheduler.queues {
-    scheduler.items.sum(state => Int(state.is_running_on(at))) <= limit_of(queue.concurrency)
-  } by {
-    sum_le(scheduler.items, state => Int(state.is_running_on(at)), state => state.slots_in(at))
-  }
 }
 
 // A run that has a slot may start.
@@ -80,15 +73,11 @@ proof fn nothing_is_stranded(scheduler: Scheduler) {
 
   items = scheduler.items
   if every state in items { state.running is none } {
-    sum_bounds(items, state => Int(state.running?.worker is some(:numbered(_))), 0, 0)
+    // The last worker never retires, and it has no run.
     prove scheduler.workers.idle_count() > 0
-    prove every at, state in items {
-      not scheduler.can_start(at) and not scheduler.is_startable(at)
-    }
 
-    prove every at, queue in scheduler.queues { queue.free_slots > 0 } by {
-      sum_bounds(items, state => state.slots_in(at), 0, 0)
-    }
+    // So no pending run holds a slot, or it could start, and then none is in a backlog either.
+    prove every at, queue in scheduler.queues { queue.free_slots > 0 }
   }
 }
 
@@ -96,10 +85,6 @@ proof fn rescuer_is_ready(scheduler: Scheduler) {
   require scheduler.is_sound()
   claim if scheduler.needs_rescuer() {
     scheduler.workers.is_rescuer_free and not scheduler.wastes_no_time()
-  }
-
-  if scheduler.needs_rescuer() {
-    sum_bounds(scheduler.items, state => Int(state.running?.worker == :rescuer), 0, 0)
   }
 }
 

@@ -20,6 +20,7 @@ type Node {
   before: Member = nobody,
 }
 
+// `tags` is only for proofs, and core/forest.stet says what it means.
 pub type Links { nodes: List<Node> = [], tags: ProofOnly<Tags> = proof_only(Tags { of: [] }) }
   claim is_forest(@nodes, @tags.of)
 
@@ -171,7 +172,6 @@ fn Links.merge_siblings(edit self, first: Member) -> Member {
     invariant tree == nobody or @has_role(tree, :head)
     invariant is_regrouping(old self, self, first, tree, stack) and @is_stack(pairs, stack)
     invariant (first == nobody) == (tree == nobody and pairs == nobody)
-    invariant stack.size <= @size()
     decreases @size() - stack.size
 
     second = @nodes[tree].sibling

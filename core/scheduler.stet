@@ -10,7 +10,8 @@ const end_of_time = 1 << 60
 
 // `time` is in microseconds. An item can be pending and running at once, so it has two sets of
 // links: one for `ready` and the backlogs, and one for `awake` and `asleep`. `asleep` is ordered by
-// waking time, and the other lines by submission number.
+// waking time, and the other lines by submission number. `last_finish` lets a claim say when
+// `wait` stops.
 type Scheduler {
   items: List<ItemState> = [],
   vacant: List<Member> = [],
@@ -228,8 +229,6 @@ fn Scheduler.wake_sleepers(edit self) {
       at => @running_links.is_in(asleep_name, at),
     )
   }
-
-  proof first_is_lowest(@running_links, @asleep)
 }
 
 // If a run that's ready should have the CPU next, starts it, or adds the worker that it needs.
