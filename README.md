@@ -44,24 +44,42 @@ Nothing runs except in `wait`, `advance` and `next_event`, and the same calls al
 `submit`, `flush` and `is_done` take constant time (amortized for `flush`). A cancellation or an event takes logarithmic time at worst, amortized. In test/scale.stet, submitting and running an item takes about 50 to 100 ns, or about 2 µs with a million workers asleep for random times.
 
 ## What's proved
-- An item never runs alongside itself. It starts only if it's pending and not running, and starting uses up its pending run.
+The claims are in workpools.stet, and the terms that they use are in core/terms.stet.
+
+**Items**
+- An item never runs alongside itself. It starts only if it's pending and not running, and starting uses up its pending run. No other event takes a pending run away.
 - Submitting a pending item changes nothing. Any other submission makes the item pending, unless it's being canceled.
-- A flush's ticket is done exactly when none of the runs submitted to its queue before it is still pending or running. This is proved in parts: each run keeps its generation, the generations' counts stay right, and a flush's boundary falls between the earlier runs and the later ones.
-- `cancel` leaves the item with no pending run. If it's running, the ticket isn't done yet, and the item is marked so that `submit` refuses it.
-- A worker is added only if memory is available, no worker is idle and none has the CPU.
+- `add_item`, `remove_item`, `add_queue` and `set_memory` leave every run as it was. `remove_item` fails exactly when the item is pending or running, and then changes nothing.
+- Only `next_event`, `wait` and `advance` move the clock, the CPU or the workers.
 - `submit` and `cancel` never allocate. The compiler checks this.
 
-The proofs are about calls that return.
+**Order and limits**
+- When an ordered queue starts a run, nothing else is running on it, and all else that's pending there was submitted later.
+- No queue has more runs in progress than its limit. A run gets its turn exactly when fewer than that many of its queue's earlier runs are unfinished.
+- The linked heaps in core/lines.stet lose no member, and give out one with the lowest key.
+
+**Flushes and cancellations**
+- A flush's ticket is done exactly when none of the runs submitted to its queue before it is still pending or running. This is proved in parts: each run keeps its generation, the generations' counts stay right, and a flush's boundary falls between the earlier runs and the later ones.
+- `cancel` drops the item's pending run, and no other. Its ticket is done at once if the item isn't running. Otherwise `submit` refuses the item until its run finishes, and after the call in which the ticket becomes done, the item is neither pending nor running.
+- A ticket that's done stays done, even if its item is submitted again or removed.
+- `wait` changes nothing if its ticket is done already. Otherwise it returns as the last run that it waits for finishes, with no later event and no more time passed.
+
+**Progress**
+- No run is left out. If the CPU is free and a run could use it, `next_event` lets no time pass. It gives the CPU to the earliest such run, or adds a worker. The one exception is that a run that's awake goes ahead of one that needs a new worker, unless the last to have the CPU blocked.
+- `next_event`, `wait` and `advance` always come to an end, since the events run out unless more is submitted. If they've run out and nothing is running, nothing is pending. `wait` fails only if a run in progress is due to compute or sleep past the end of the clock.
+- The rescuer starts a run at once if memory is exhausted, every other worker is asleep, it's free itself, and an urgent run has its turn and isn't waiting for its item's previous run. It takes only urgent runs, one at a time, and only when no worker is idle or can be added.
+- A worker is added only if memory is available, no worker is idle and none has the CPU.
+
+**Where the proofs stop.** They don't rule out a panic, and say nothing about a call that panics. They cover only the tickets that this pool gave out. They also take as given how long each run has left to compute or sleep, since timing is only tested.
 
 ## What's only tested
-- That ordered queues start their items in submission order, and that limits are kept.
-- That every accepted submission does run, and that urgent work gets done with no memory.
-- That the item is still idle when a cancellation's ticket becomes done.
-- That the pool grows only after a block, that idle workers retire, and when each thing happens.
-- That later submissions don't delay a flush at all, if memory hasn't run out.
-- The linked heaps in core/lines.stet, which choose the next run.
+- That a run takes each of its steps, and when each thing happens.
+- That a worker that wakes takes the CPU from a later submission, and that later submissions don't delay a flush at all, if memory hasn't run out.
+- Which idle worker gets a run, and that idle workers retire.
+- That correct use never panics.
+- How long the calls take.
 
 Random workloads are compared, event for event, with a plain version in tests/model.tests, and tests/rules.tests watches them for each broken rule.
 
 ## What's checked at run time
-A negative span, a limit below 1 or a removed item's handle is a panic. So is an item past the 4,294,967,295th at once. Nothing ties a handle or a ticket to its pool, so use each only with the pool that it came from.
+A negative span, a limit below 1 or a removed item's handle is a panic. So is an item past the 4,294,967,295th at once. Indexes and sums are checked wherever the compiler can't prove them safe. Nothing ties a handle or a ticket to its pool, so use each only with the pool that it came from.
