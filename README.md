@@ -1,7 +1,7 @@
 # workpools
 A kernel work queue, with simulated workers, one simulated CPU and a simulated clock. Drivers submit items, made of steps of computing and sleeping, to ordered or concurrent queues. The queues share a pool that adds a worker only when the running one blocks, and retires those that stay idle. If memory runs out, a reserved worker serves the urgent queues.
 
-Add it to a project with `stet add DIR kernel/workpools`, where DIR is this folder.
+Add it to a project with `stet add DIR kernel/workpools`, where DIR is this folder. Your first `stet prove` after that takes about half a minute longer, since it checks that the scheduler uses its heaps correctly.
 
 ```stet
 import kernel/workpools { Pool }
