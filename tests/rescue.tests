@@ -66,3 +66,16 @@ test "the pool doesn't grow just because the rescuer has finished" {
     "6 a sleeps",
   ]
 }
+
+test "a rescued queue's flush doesn't wait for later work, whether or not memory comes back" {
+  var pool = starved_pool()
+  disk = pool.add_queue(:ordered, is_urgent: true)
+  for _ in 0..2 { pool.submit(pool.add_item([:sleep(2ms)]), disk) }
+  pool.advance(1ms)
+  pool.set_memory(each(:exhausted, :available))
+
+  flush = pool.flush(disk)
+  pool.submit(pool.add_item([:compute(30m)]), pool.add_queue(:concurrent))
+  pool.wait(flush)
+  expect pool.now() == 4ms and pool.worker_count() <= 2
+}
