@@ -207,13 +207,11 @@ spec fn Scheduler.has_woken_all(self) -> Bool {
   }
 }
 
-// Any run that could start comes after one that's awake, or else needs a worker that it can't have.
+// Any run that could start comes after one that's awake.
 spec fn Scheduler.leaves_cpu_to_awake(self) -> Bool {
   @cpu is :held(_) or every at in 0..@items.size {
     if @can_start(at) {
-      @awake.first() is some(rival)
-        and (@running_number(rival) <= @pending_number(at)
-          or (@workers.idle_count() == 0 and @memory == :available and @cpu == :free))
+      @awake.first() is some(rival) and @running_number(rival) <= @pending_number(at)
     }
   }
 }

@@ -295,11 +295,16 @@ spec fn Scheduler.is_startable(self, index: Int) -> Bool {
     and state.running is none
 }
 
+// The pool doesn't grow while a run is awake, unless the last one to have the CPU blocked.
+spec fn Scheduler.may_grow(self) -> Bool {
+  @memory == :available and (@cpu == :blocked or every at in 0..@items.size { not @is_awake(at) })
+}
+
 // All that the item's pending run lacks is the CPU.
 spec fn Scheduler.can_start(self, index: Int) -> Bool {
   @is_startable(index)
     and (@workers.idle_count() > 0
-      or @memory == :available
+      or @may_grow()
       or (@pending_lane(index) == :urgent and @workers.is_rescuer_free))
 }
 
@@ -324,18 +329,15 @@ spec fn Scheduler.is_earliest(self, number: Int) -> Bool {
   }
 }
 
-// The event gives a free CPU to the earliest run that can use it, or adds a worker for it. But the
-// pool doesn't grow while a run is awake, unless the last one to have the CPU blocked.
+// The event gives a free CPU to the earliest run that can use it, or adds a worker for it.
 spec fn Scheduler.takes_up_work(self, event: Event?) -> Bool {
-  may_grow = @cpu == :blocked or every at in 0..@items.size { not @is_awake(at) }
-  needs_to_grow = @workers.idle_count() == 0 and @memory == :available
   match event {
     some(:started(run)) =>
       @can_start(run.item.index) and @is_earliest(@pending_number(run.item.index))
-    some(:resumed(run)) => @is_awake(run.item.index)
-      and (@is_earliest(@running_number(run.item.index)) or (needs_to_grow and not may_grow))
-    some(:worker_added(_)) => needs_to_grow
-      and may_grow
+    some(:resumed(run)) =>
+      @is_awake(run.item.index) and @is_earliest(@running_number(run.item.index))
+    some(:worker_added(_)) => @workers.idle_count() == 0
+      and @may_grow()
       and any at in 0..@items.size { @can_start(at) }
     else => false
   }

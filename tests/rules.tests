@@ -174,3 +174,23 @@ test "while there's memory, later submissions don't delay a flush at all" (seed:
     }
   }
 }
+
+test "once memory is back, later submissions don't delay a flush if all work is urgent" (
+  seed: u64,
+) {
+  mixed = Scenario.new(seed)
+  queues = mixed.queues.map(plan => QueuePlan { ..plan, is_urgent: true })
+  scenario = Scenario { ..mixed, queues }
+  var rig = scenario.rig()
+  rig.pool.set_memory(:exhausted)
+  for at, command in scenario.commands {
+    _ = obey(edit rig, command)
+    if command is :flush(queue) {
+      var recovered = copy rig
+      recovered.pool.set_memory(:available)
+      ticket = recovered.pool.flush(rig.queues[queue])
+      later = scenario.commands[at..].filter(other => other is not :cancel(_))
+      expect time_done(recovered, ticket, later) == time_done(recovered, ticket, [])
+    }
+  }
+}
