@@ -17,7 +17,7 @@
 
 ## Other rules
 - A flush can be held up by later work in just two ways, since no worker may start until the running one blocks. Memory may have run out, so that an earlier run had to wait for a worker. Or a later cancellation may free a queue's slot while a later run is computing.
-- The rescuer is used only while memory is exhausted and no other worker is idle. It takes urgent runs one at a time, earliest first, and keeps a run until it finishes, even through a sleep. It isn't in `worker_count`.
+- The rescuer is used only when no worker is idle and none can be added. That's while memory is exhausted, or when it has just finished a run and another is awake, since the pool doesn't grow then. It takes urgent runs one at a time, earliest first, and keeps a run until it finishes, even through a sleep. It isn't in `worker_count`.
 - An urgent queue has no priority over an ordinary one while there are workers to be had.
 - A run that's waiting for its item's previous run counts against its queue's limit. In an ordered queue, nothing passes it, and in any other, later items may.
 - Work goes to the worker that went idle last. Workers are numbered from 1, and a number is never used again.

@@ -65,10 +65,10 @@ The claims are in workpools.stet, and the terms that they use are in core/terms.
 - `wait` changes nothing if its ticket is done already. Otherwise it returns as the last run that it waits for finishes, with no later event and no more time passed.
 
 **Progress**
-- No run is left out. If the CPU is free and a run could use it, `next_event` lets no time pass. It gives the CPU to the earliest such run, or adds a worker. The one exception is that a run that's awake goes ahead of one that needs a new worker, unless the last to have the CPU blocked.
+- No run is left out. If the CPU is free and a run could use it, `next_event` lets no time pass. It gives the CPU to the earliest run that has a worker or can get one, or else adds a worker.
 - `next_event`, `wait` and `advance` always come to an end, since the events run out unless more is submitted. If they've run out and nothing is running, nothing is pending. `wait` fails only if a run in progress is due to compute or sleep past the end of the clock.
 - The rescuer starts a run at once if memory is exhausted, every other worker is asleep, it's free itself, and an urgent run has its turn and isn't waiting for its item's previous run. It takes only urgent runs, one at a time, and only when no worker is idle or can be added.
-- A worker is added only if memory is available, no worker is idle and none has the CPU.
+- A worker is added only if memory is available, no worker is idle and none has the CPU. While a run is awake, the last one to have the CPU must also have blocked.
 
 **Where the proofs stop.** They don't rule out a panic, and say nothing about a call that panics. They cover only the tickets that this pool gave out. They also take as given how long each run has left to compute or sleep, since timing is only tested.
 

@@ -264,12 +264,11 @@ fn Scheduler.start_or_grow(edit self) -> Event? {
 fn Scheduler.worker_source(self) -> Source? {
   if @cpu is :held(_) { return none }
   if @workers.idle_count() > 0 { return :idle }
-  if @memory == :exhausted {
-    return if @workers.is_rescuer_free { :rescuer } else { none }
-  }
 
-  // The CPU is also let go when the rescuer finishes, but that's no reason to grow.
-  if @cpu == :blocked or @awake.is_empty() { :new } else { none }
+  // The CPU is also let go when the rescuer finishes, but that's no reason to grow. So even if
+  // memory is back, the rescuer may have to stay on, or urgent work would wait for later work.
+  if @memory == :available and (@cpu == :blocked or @awake.is_empty()) { return :new }
+  if @workers.is_rescuer_free { :rescuer } else { none }
 }
 
 // Returns the item with the earliest submission that could start.

@@ -373,14 +373,12 @@ spec fn grows_only_if_needed(event: Event?, before: Scheduler, after: Scheduler)
   }
 }
 
-// A run gets the rescuer just when no worker is idle, and then it's urgent and memory is exhausted.
+// A run gets the rescuer just when no worker is idle, and then it's urgent and the pool can't grow.
 spec fn Scheduler.is_right_worker(self, run: Run) -> Bool {
   if @workers.idle_count() > 0 {
     run.worker != :rescuer
   } else {
-    run.worker == :rescuer
-      and @memory == :exhausted
-      and @queues.get(run.queue.index)?.lane == :urgent
+    run.worker == :rescuer and not @may_grow() and @queues.get(run.queue.index)?.lane == :urgent
   }
 }
 

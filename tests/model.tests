@@ -56,6 +56,10 @@ fn Model.unfinished(self, matches: fn(Job) -> Bool) -> List<Size> {
 
 fn Model.is_awake(self, job: Job) -> Bool { job.phase == :started and job.wakes_at <= @time }
 
+fn Model.may_grow(self) -> Bool {
+  @memory == :available and (@has_blocked or not @jobs.any(job => @is_awake(job)))
+}
+
 fn Model.can_start(self, at: Size) -> Bool {
   job = @jobs[at]
   if job.phase != :pending or @holder is not none { return false }
@@ -65,11 +69,7 @@ fn Model.can_start(self, at: Size) -> Bool {
   ahead = @jobs[..at].count(other => other.queue == job.queue and other.phase != :over)
   if not plan.has_room(ahead) { return false }
 
-  if not @idle.is_empty() { return true }
-  if @memory == :available {
-    return @has_blocked or not @jobs.any(other => @is_awake(other))
-  }
-
+  if not @idle.is_empty() or @may_grow() { return true }
   plan.is_urgent and not @jobs.any(other => other.phase == :started and other.worker == :rescuer)
 }
 
@@ -103,7 +103,7 @@ fn Model.carry_on(edit self, at: Size, rig: Rig) -> Event? {
 }
 
 fn Model.start(edit self, at: Size, rig: Rig) -> Event {
-  if @idle.is_empty() and @memory == :available {
+  if @idle.is_empty() and @may_grow() {
     @worker_count += 1
     @last_worker += 1
     @idle.push((:numbered(@last_worker), @time))

@@ -46,16 +46,21 @@ test "the rescuer doesn't stay on for its item's next run on an ordinary queue" 
   expect outline(edit pool, [item]) == ["2 a finishes"] and pool.is_pending(item)
 }
 
-test "the pool doesn't grow just because the rescuer has finished" {
+// Tells what happens as the rescuer finishes a, whose next run was submitted before b.
+fn story_of_handover(is_next_run_urgent: Bool) -> List<Text> {
   var pool = starved_pool()
   urgent = pool.add_queue(:concurrent, is_urgent: true)
   items = [pool.add_item([:sleep(2ms)]), pool.add_item([:compute(5ms)])]
   pool.submit(items[0], urgent)
   pool.advance(1ms)
   pool.set_memory(:available)
-  pool.submit(items[0], urgent)
+  pool.submit(items[0], if is_next_run_urgent { urgent } else { pool.add_queue(:concurrent) })
   pool.submit(items[1], urgent)
-  expect story(edit pool, items, until: 6ms) == [
+  story(edit pool, items, until: 6ms)
+}
+
+test "the pool doesn't grow just because the rescuer has finished" {
+  expect story_of_handover(is_next_run_urgent: false) == [
     "1 worker 2 is added",
     "1 b starts on 2",
     "2 a resumes",
@@ -64,6 +69,22 @@ test "the pool doesn't grow just because the rescuer has finished" {
     "6 b finishes",
     "6 a starts on 2",
     "6 a sleeps",
+  ]
+}
+
+test "the rescuer stays on for urgent work that would otherwise wait for a later run" {
+  expect story_of_handover(is_next_run_urgent: true) == [
+    "1 worker 2 is added",
+    "1 b starts on 2",
+    "2 a resumes",
+    "2 a finishes",
+    "2 a starts on the rescuer",
+    "2 a sleeps",
+    "2 b resumes",
+    "4 a resumes",
+    "4 a finishes",
+    "4 b resumes",
+    "6 b finishes",
   ]
 }
 

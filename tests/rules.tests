@@ -33,7 +33,10 @@ fn Watcher.see_start(edit self, run: Run) {
 
   plan = @plan(run.queue)
   expect plan.has_room(@in_progress.count(((other, _)) => other.queue == run.queue))
-  if run.worker == :rescuer { expect plan.is_urgent and @memory == :exhausted }
+  if run.worker == :rescuer {
+    is_staying_on = @last_turn is some(:finished(last)) and last.worker == :rescuer
+    expect plan.is_urgent and (@memory == :exhausted or is_staying_on)
+  }
 
   at = @owed.find((run.item, run.queue)) else panic("a run that nobody is owed")
   if plan.concurrency == :ordered { expect @owed[..at].all(((_, queue)) => queue != run.queue) }
