@@ -50,7 +50,7 @@ The claims are in workpools.stet, and the terms that they use are in core/terms.
 - An item never runs alongside itself. It starts only if it's pending and not running, and starting uses up its pending run. No other event takes a pending run away.
 - Submitting a pending item changes nothing. Any other submission makes the item pending, unless it's being canceled.
 - `add_item`, `remove_item`, `add_queue` and `set_memory` leave every run as it was. `remove_item` fails exactly when the item is pending or running, and then changes nothing.
-- Only `next_event`, `wait` and `advance` move the clock, the CPU or the workers.
+- Only `next_event`, `wait` and `advance` move the clock, the CPU or the workers, and only `set_memory` changes whether there's memory.
 - `submit` and `cancel` never allocate. The compiler checks this.
 
 **Order and limits**

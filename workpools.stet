@@ -93,6 +93,7 @@ pub type Pool { scheduler: Scheduler }
   claim every pub method except [next_event, wait, advance] {
     runs_nothing(old @scheduler, @scheduler)
   }
+  claim every pub method except [set_memory] { @scheduler.memory == old @scheduler.memory }
   claim every pub method { keeps_queues(old @scheduler.queues, @scheduler.queues) }
 
 // A pool starts with one worker. Any but the last retires once it has been idle for `idle_timeout`.
