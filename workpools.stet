@@ -94,6 +94,8 @@ pub type Pool { scheduler: Scheduler }
     runs_nothing(old @scheduler, @scheduler)
   }
   claim every pub method except [set_memory] { @scheduler.memory == old @scheduler.memory }
+  claim 0 <= @scheduler.time <= end_of_time
+  claim every pub method { @scheduler.time >= old @scheduler.time }
   claim every pub method { keeps_queues(old @scheduler.queues, @scheduler.queues) }
 
 // A pool starts with one worker. Any but the last retires once it has been idle for `idle_timeout`.
@@ -325,6 +327,12 @@ pub fn Pool.next_event(edit self, until: Duration? = none) -> Event? {
   claim @scheduler.cpu == cpu_after(result, old @scheduler.cpu)
   claim if result is some(:started(run)) { (old @scheduler).is_right_worker(run) }
 
+  // The clock stops at `until` if nothing happens, and never passes it.
+  claim if until is some(limit) {
+    latest = max(limit.micros(), old @scheduler.time)
+    if result is none { @scheduler.time == latest } else { @scheduler.time <= latest }
+  }
+
   // If the CPU is free and a run could use it, that's dealt with before any time passes.
   claim if not (old @scheduler).wastes_no_time() {
     @scheduler.time == old @scheduler.time and (old @scheduler).takes_up_work(result)
@@ -372,6 +380,10 @@ pub fn Pool.next_event(edit self, until: Duration? = none) -> Event? {
 pub fn Pool.advance(edit self, span: Span) {
   claim terminates
   claim only_ran(old @scheduler, @scheduler)
+  claim @now() == (old self).now() + span
+
+  // Nothing that's due by then is left undone.
+  claim @scheduler.wastes_no_time() and @scheduler.is_quiet_until(@scheduler.time)
 
   until = @now() + span
   while @next_event(until) is not none {
