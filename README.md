@@ -67,6 +67,7 @@ The claims are in workpools.stet, and the terms that they use are in core/terms.
 **Progress**
 - The clock never goes back. `advance` moves it by exactly its span, up to the clock's end, and leaves no run's work overdue. `next_event` never takes it past `until`, and stops it there if nothing happens.
 - No run is left out. If the CPU is free and a run could use it, `next_event` lets no time pass. It gives the CPU to the earliest run that has a worker or can get one, or else adds a worker.
+- A run never gets the CPU while an earlier one is awake.
 - `next_event`, `wait` and `advance` always come to an end, since the events run out unless more is submitted. If they've run out and nothing is running, nothing is pending. `wait` fails only if a run in progress is due to compute or sleep past the end of the clock.
 - The rescuer starts a run at once if memory is exhausted, every other worker is asleep, it's free itself, and an urgent run has its turn and isn't waiting for its item's previous run. It takes only urgent runs, one at a time, and only when no worker is idle or can be added.
 - A worker is added only if memory is available, no worker is idle and none has the CPU. While a run is awake, the last one to have the CPU must also have blocked.

@@ -326,6 +326,7 @@ pub fn Pool.next_event(edit self, until: Duration? = none) -> Event? {
   claim grows_only_if_needed(result, old @scheduler, @scheduler)
   claim @scheduler.cpu == cpu_after(result, old @scheduler.cpu)
   claim if result is some(:started(run)) { (old @scheduler).is_right_worker(run) }
+  claim @scheduler.passes_over_none_awake(result)
 
   // The clock stops at `until` if nothing happens, and never passes it.
   claim if until is some(limit) {

@@ -96,6 +96,7 @@ fn Scheduler.act(edit self) -> Event? {
   claim @cpu == cpu_after(result, old @cpu)
   claim if result is some(:started(run)) { (old self).is_right_worker(run) }
   claim if not (old self).wastes_no_time() { (old self).takes_up_work(result) }
+  claim @passes_over_none_awake(result)
   claim if result is none { @wastes_no_time() }
   claim if result is none { is_lull(old @items, @items) }
   claim if result is some(:started(run)) { has_slot(old @items, run) }
@@ -241,6 +242,7 @@ fn Scheduler.start_or_grow(edit self) -> Event? {
   claim @cpu == cpu_after(result, old @cpu)
   claim if result is some(:started(run)) { (old self).is_right_worker(run) }
   claim if result is not none { (old self).takes_up_work(result) }
+  claim @passes_over_none_awake(result)
   claim if result is none { @leaves_cpu_to_awake() }
   claim if result is none { identical(@workers, old @workers) }
   claim grows_only_if_needed(result, old self, self)
@@ -349,6 +351,7 @@ fn Scheduler.resume(edit self) -> Event? {
 
   claim @cpu == cpu_after(result, old @cpu)
   claim result is none or result is some(:resumed(_))
+  claim @passes_over_none_awake(result)
   claim if result is none { @wastes_no_time() }
   claim if not (old self).wastes_no_time() { (old self).takes_up_work(result) }
 

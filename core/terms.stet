@@ -343,6 +343,16 @@ spec fn Scheduler.takes_up_work(self, event: Event?) -> Bool {
   }
 }
 
+// If the event gave a run the CPU, no earlier run is awake, even one that has only just woken.
+spec fn Scheduler.passes_over_none_awake(self, event: Event?) -> Bool {
+  match event {
+    some(:started(run)) | some(:resumed(run)) => every at in 0..@items.size {
+      if @is_awake(at) { @running_number(run.item.index) <= @running_number(at) }
+    }
+    else => true
+  }
+}
+
 // The run that has the CPU, if one does, computes past this time, and each sleeper sleeps past it.
 spec fn Scheduler.is_quiet_until(self, time: Int) -> Bool {
   (if @cpu is :held(holder) {
