@@ -39,7 +39,7 @@ demo/main.stet prints a longer story, with a rescue and a cancellation. Run it w
 | `set_memory(memory)` | Says whether memory is `:available` or `:exhausted`. While it's exhausted, no worker can be added. |
 | `now()`, `is_pending(item)`, `is_running(item)`, `worker_count()`, `idle_worker_count()` | Read the pool's state. |
 
-Nothing runs except in `wait`, `advance` and `next_event`, and the same calls always give the same events. The CPU goes to the earliest submission that can use it, so a worker that wakes takes it from a later one. NOTES.md has the finer rules.
+Nothing runs except in `wait`, `advance` and `next_event`, and the same calls always give the same events. The CPU goes to the earliest submission that can use it, so a worker that wakes takes it from a later one. Later work can delay a flush only after a cancellation or a shortage of memory. NOTES.md lists those cases, and the finer rules.
 
 `submit`, `flush` and `is_done` take constant time (amortized for `flush`). A cancellation or an event takes logarithmic time at worst, amortized. In test/scale.stet, submitting and running an item takes about 50 to 100 ns, or about 2 µs with a million workers asleep for random times.
 
@@ -72,11 +72,11 @@ The claims are in workpools.stet, and the terms that they use are in core/terms.
 - The rescuer starts a run at once if memory is exhausted, every other worker is asleep, it's free itself, and an urgent run has its turn and isn't waiting for its item's previous run. It takes only urgent runs, one at a time, and only when no worker is idle or can be added.
 - A worker is added only if memory is available, no worker is idle and none has the CPU. While a run is awake, the last one to have the CPU must also have blocked.
 
-**Where the proofs stop.** They don't rule out a panic, and say nothing about a call that panics. They cover only the tickets that this pool gave out. They also take as given how long each run has left to compute or sleep, since timing is only tested.
+**Where the proofs stop.** They don't rule out a panic, and say nothing about a call that panics. They cover only the tickets that this pool gave out. They also take as given how long each run has left to compute or sleep, since that's only tested. The rules about events are proved of `next_event`. `wait` and `advance` call it in a loop, and it's only tested that they do nothing else, such as drop a run.
 
 ## What's only tested
 - That a run takes each of its steps, and when each thing happens.
-- That a worker that wakes takes the CPU from a later submission, and that later submissions don't delay a flush at all, if memory hasn't run out.
+- That a worker that wakes takes the CPU from a later submission, and that later submissions don't delay a flush at all, if memory has never run out and nothing is canceled after the flush. If every queue is urgent, memory need only be back by the time of the flush.
 - Which idle worker gets a run, and that idle workers retire.
 - That correct use never panics.
 - How long the calls take.
@@ -84,4 +84,4 @@ The claims are in workpools.stet, and the terms that they use are in core/terms.
 Random workloads are compared, event for event, with a plain version in tests/model.tests, and tests/rules.tests watches them for each broken rule.
 
 ## What's checked at run time
-A negative span, a limit below 1 or a removed item's handle is a panic. So is an item past the 4,294,967,295th at once. Indexes and sums are checked wherever the compiler can't prove them safe. Nothing ties a handle or a ticket to its pool, so use each only with the pool that it came from.
+A negative span, a limit below 1 or a removed item's handle is a panic. So is an item past the 4,294,967,295th at once. Indexes and sums are checked wherever the compiler can't prove them safe. Nothing ties a handle or a ticket to its pool, so use each only with the pool that it came from. Another pool may silently act on the wrong item.
