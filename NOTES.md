@@ -1,32 +1,37 @@
 # Notes
 
 ## Open questions about the spec
-- **Does a flush cover one queue or the whole pool?** One queue, as in Linux.
-- **Is a flush "waiting for" later work if that work has the CPU?** We say yes. So the CPU always goes to the earliest submission that can use it, and a worker that wakes takes it from a later one.
-- **Which rule gives way when a flush could only avoid later work by starting a worker?** The flush does, for as long as the later run computes. The alternative is to start a worker though the running one hasn't blocked. It comes up when a later run is computing or awake, and:
-  - a cancellation frees a slot for an earlier run, or
-  - memory comes back while an earlier run is waiting for a worker, or
-  - the rescuer finishes, no worker is idle, and the earlier run is on an ordinary queue.
-- **While memory is out, may later work take a worker that an earlier run will need?** Yes, even the rescuer, and it keeps that worker through its sleeps, so a flush can wait that long. The alternative is to hold later work back, even if it's urgent, while a flush is outstanding.
-- **What if an item that's pending on one queue is submitted to another?** It's refused. It can't get a second run, and if it were accepted, a flush of the second queue wouldn't wait for it.
-- **Does each urgent queue have a reserved worker?** No. The spec says "a reserved worker", so they share one, and a long sleep on it holds up every urgent queue.
-- **Should a pool refuse another pool's handles and tickets?** It doesn't, and takes one for its own in the same position. So `cancel` on the wrong pool can drop another item's run, and give a done ticket while the intended item still runs. To tell pools apart, `Pool.new` would need an id from its caller, or a port.
+- **Should `wait` give up early on a ticket that can never be done, while an item repeats?** It doesn't. It fails with `OutOfTime` only once the events have run out, and a repeating item can keep them coming until the clock ends, which is forever in practice. It takes a run that computes or sleeps past the clock's end.
 
 ## Rules that must always hold
 1. An item never runs alongside itself.
 2. Submitting an item that's already pending adds no second run. Every other accepted submission runs exactly once, unless it's canceled.
-3. A flush waits for everything submitted before it, and for nothing submitted later, apart from the delays in the open questions.
+3. A flush waits for everything submitted before it, and for nothing submitted later, apart from the delays listed below.
 4. An ordered queue starts its items in exactly the order they were submitted, one at a time.
-5. At the moment when a cancellation is done, the item is neither pending nor running, so a driver can free what it uses.
+5. At the moment when a cancellation is done, the item isn't armed, pending or running, and it never runs again unless the driver asks. So a driver can free what it uses.
 6. The pool adds a worker only when the running one has blocked, and urgent work gets done even if no worker can be added.
-7. Submitting allocates nothing.
+7. Arming, re-arming, submitting and canceling allocate nothing.
+8. The rescuer starts a run only while memory is exhausted, or when it was itself the last to have the CPU.
+9. Every deadline that isn't moved or dropped submits its item exactly once, at exactly that time, even while memory is exhausted. One that was moved or dropped never does.
+10. An item has one deadline at most, and is never both armed and pending.
 
 ## Other rules
-- The rescuer is used only when no worker is idle and none can be added. That's while memory is exhausted, or when it has just finished a run and another is awake, since the pool doesn't grow then. It takes urgent runs one at a time, earliest first, and keeps a run until it finishes, even through a sleep. It isn't in `worker_count`.
+- A flush covers one queue, as in Linux.
+- A flush counts as waiting for later work if that work has the CPU. That's why the CPU goes to the earliest submission that can use it.
+- The pool doesn't grow early to hasten a flush. So a flush waits for as long as a later run computes, if that run is computing or awake when:
+  - a cancellation frees a slot for an earlier run, or
+  - memory comes back while an earlier run is waiting for a worker, or
+  - the rescuer finishes, no worker is idle, and the earlier run is on an ordinary queue.
+- Nor does the pool hold later work back. While memory is out, that work may take a worker that an earlier run will need, even the rescuer. It keeps the worker through its sleeps, and a flush can wait that long.
+- The urgent queues share one rescuer, so a long sleep on it holds them all up.
+- Using handles and tickets with their own pool is the caller's duty. A pool takes another's for its own in the same position. So `cancel` on the wrong pool can drop another item's run or deadline, and give a done ticket while the intended item still runs.
+- The rescuer is used only when no worker is idle and none can be added. That's while memory is exhausted, or when it was the last to have the CPU and another run is awake, since the pool doesn't grow then. It takes urgent runs one at a time, earliest first, and keeps a run until it finishes, even through a sleep. It isn't in `worker_count`.
 - An urgent queue has no priority over an ordinary one while there are workers to be had.
 - A run that's waiting for its item's previous run counts against its queue's limit. In an ordered queue, nothing passes it, and in any other, later items may.
 - Work goes to the worker that went idle last. Workers are numbered from 1, and a number is never used again.
 - A worker that's needed at the moment when it would retire gets the work.
 - A sleep of no length still blocks, and a run needs the CPU to finish after its last sleep.
+- Equal deadlines expire one event at a time. Between those events, the rest are still armed and can be moved or dropped, and a submission or a flush comes before them.
+- A repeating item's deadline is set as its run finishes, and takes its place among equal ones from then.
 - The clock counts microseconds, never goes back, and ends at the longest Duration, about 36,000 years. What's due after that never happens, and `wait` fails with `OutOfTime`.
 - Queues last as long as their pool.
