@@ -147,8 +147,8 @@ pub fn Pool.add_item(edit self, take steps: List<Step>) -> Item {
     return Item { index, serial: @scheduler.items[index].serial }
   }
 
-  @scheduler.pending_links.add_member()
-  @scheduler.running_links.add_member()
+  @scheduler.pending_links.add_member(0)
+  @scheduler.running_links.add_member(0)
   @scheduler.items.push(ItemState { steps })
   Item { index: u32(@scheduler.items.size - 1), serial: 0 }
 }

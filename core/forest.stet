@@ -37,22 +37,28 @@ spec fn Links.has_role(self, member: Int, role: Role) -> Bool {
   @tags.of.get(member) is some(tag) and tag.role == role
 }
 
-spec fn is_forest(nodes: [Node], tags: [Tag]) -> Bool {
+spec fn is_forest<K: Ranked + Plain>(nodes: [Node<K>], tags: [Tag]) -> Bool {
   opaque
   nodes.size == tags.size and nodes.size <= nobody and every member in 0..nodes.size {
     (node, tag) = (nodes[member], tags[member])
     tag.role == :out
       or ((if tag.role == :linked { tag.rank > 0 } else { tag.rank == 0 })
-        and leads_to(nodes, tags, member, node.child, node.key)
+        and leads_to(nodes, tags, member, node.child, node.key.rank())
         and (tag.role == :top
-          or (tag.floor <= node.key
+          or (tag.floor <= node.key.rank()
             and leads_to(nodes, tags, member, node.sibling, tag.floor)
             and (node.child == nobody or node.child != node.sibling)))
         and (tag.role != :linked or is_reached(nodes, tags, member, node.before)))
   }
 }
 
-spec fn leads_to(nodes: [Node], tags: [Tag], from: Int, to: Int, floor: Int) -> Bool {
+spec fn leads_to<K: Ranked + Plain>(
+  nodes: [Node<K>],
+  tags: [Tag],
+  from: Int,
+  to: Int,
+  floor: Int,
+) -> Bool {
   require nodes.size == tags.size, 0 <= from < nodes.size, to >= 0
 
   to == nobody
@@ -64,7 +70,12 @@ spec fn leads_to(nodes: [Node], tags: [Tag], from: Int, to: Int, floor: Int) -> 
       and tags[to].rank > tags[from].rank)
 }
 
-spec fn is_reached(nodes: [Node], tags: [Tag], member: Int, from: Int) -> Bool {
+spec fn is_reached<K: Ranked + Plain>(
+  nodes: [Node<K>],
+  tags: [Tag],
+  member: Int,
+  from: Int,
+) -> Bool {
   require nodes.size == tags.size, from >= 0
 
   from < nodes.size
@@ -73,7 +84,7 @@ spec fn is_reached(nodes: [Node], tags: [Tag], member: Int, from: Int) -> Bool {
 }
 
 // One top has become linked, and any other still has its place in a stack.
-spec fn only_linked(before: Links, after: Links, child: Int) -> Bool {
+spec fn only_linked<K: Ranked + Plain>(before: Links<K>, after: Links<K>, child: Int) -> Bool {
   after.size() == before.size()
     and same_places(before, after, except: nobody)
     and after.has_role(child, :linked)
@@ -86,7 +97,13 @@ spec fn only_linked(before: Links, after: Links, child: Int) -> Bool {
 }
 
 // The row that began at `first` is now `tree` and those in `stack`, and no other role has changed.
-spec fn is_regrouping(before: Links, after: Links, first: Int, tree: Int, stack: [Member]) -> Bool {
+spec fn is_regrouping<K: Ranked + Plain>(
+  before: Links<K>,
+  after: Links<K>,
+  first: Int,
+  tree: Int,
+  stack: [Member],
+) -> Bool {
   after.size() == before.size()
     and same_places(before, after, except: nobody)
     and (every top in stack { top != tree })
@@ -116,7 +133,7 @@ spec fn Links.is_stack(self, last: Member, stack: [Member]) -> Bool {
 }
 
 // Following `before` from any member of a line leads to its root, and the keys never rise.
-proof fn is_under_root(links: Links, line: Line, member: Int) {
+proof fn is_under_root<K: Ranked + Plain>(links: Links<K>, line: Line, member: Int) {
   require links.agrees_with(line)
   decreases max(links.tags.of.get(member)?.rank else 0, 0)
   claim if links.is_in(line.name, member) {

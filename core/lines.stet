@@ -12,16 +12,26 @@ pub type Member = u32
 // Stands for a missing link. An optional would make a Node a third larger.
 pub const nobody: Member = 0xffff_ffff
 
+// Keys are compared by their ranks. A rank is wide enough for one Int, and another to break ties.
+pub trait Ranked { rank(self) -> i128 }
+
+pub Int is Ranked {
+  fn rank(self) -> i128 { self }
+}
+
 // `before` is the parent of a first child, and the previous sibling of any other.
-type Node {
-  key: Int = 0,
+type Node<K: Ranked + Plain> {
+  key: K,
   child: Member = nobody,
   sibling: Member = nobody,
   before: Member = nobody,
 }
 
 // `tags` is only for proofs, and core/forest.stet says what it means.
-pub type Links { nodes: List<Node> = [], tags: ProofOnly<Tags> = proof_only(Tags { of: [] }) }
+pub type Links<K: Ranked + Plain = Int> {
+  nodes: List<Node<K>> = [],
+  tags: ProofOnly<Tags> = proof_only(Tags { of: [] }),
+}
   claim is_forest(@nodes, @tags.of)
 
 // `newest` is the last member that joined, unless it has left. Proofs tell the lines of one Links
@@ -46,14 +56,14 @@ pub fn Line.first(self) -> Member? {
   if @is_empty() { none } else { @root }
 }
 
-pub fn Links.new() -> Links {
+pub fn Links.new() -> Links<K> {
   claim result.size() == 0
 
   Links {}
 }
 
-// Makes room for one more member. They're numbered from 0.
-pub fn Links.add_member(edit self) {
+// Makes room for one more member. They're numbered from 0. Its key means nothing until it joins.
+pub fn Links.add_member(edit self, key: K) {
   require @nodes.size < nobody
   claim @size() == (old self).size() + 1 and @line_of((old self).size()) is none
   claim same_places(old self, self, except: (old self).size())
@@ -61,22 +71,22 @@ pub fn Links.add_member(edit self) {
     if (old self).agrees_with(line) { @agrees_with(line) }
   }
 
-  @nodes.push(Node {})
+  @nodes.push(Node { key })
   @tags = proof_only(Tags { of: @tags.of + [Tag { role: :out }] })
 }
 
 // Returns the key that a member last joined with.
-pub fn Links.key(self, member: Member) -> Int {
-  claim result == @key_of(member)
+pub fn Links.key(self, member: Member) -> K {
+  claim result.rank() == @key_of(member)
 
   @nodes[member].key
 }
 
-pub fn Links.join(edit self, edit line: Line, member: Member, key: Int) {
+pub fn Links.join(edit self, edit line: Line, member: Member, key: K) {
   proved require @agrees_with(line) and @line_of(member) is none
   claim never allocates
   claim terminates
-  claim @is_in(line.name, member) and @key_of(member) == key
+  claim @is_in(line.name, member) and @key_of(member) == key.rank()
   claim @size() == (old self).size() and same_places(old self, self, except: member)
   claim @agrees_with(line) and line.name == old line.name
   claim keeps_other_lines(old self, self, line.name)
@@ -85,7 +95,7 @@ pub fn Links.join(edit self, edit line: Line, member: Member, key: Int) {
   @tags = proof_only(@tags.with_tag(member, Tag { role: :top, line: line.name }))
   if line.is_empty() {
     line.root = member
-  } else if line.newest != nobody and @key(line.newest) <= key {
+  } else if line.newest != nobody and @key(line.newest).rank() <= key.rank() {
     @adopt(line.newest, member)
   } else {
     line.root = @merge(line.root, member)
@@ -127,7 +137,7 @@ fn Links.adopt(edit self, parent: Member, child: Member) {
   @nodes[child].before = parent
   @nodes[child].sibling = sibling
   if sibling != nobody { @nodes[sibling].before = child }
-  @tags = proof_only(@tags.with_child(parent, child, @nodes[parent].key))
+  @tags = proof_only(@tags.with_child(parent, child, @nodes[parent].key.rank()))
 }
 
 // Takes a member out, and leaves its children as a row of their own.
@@ -153,7 +163,7 @@ fn Links.merge(edit self, a: Member, b: Member) -> Member {
   claim result == a or result == b
   claim only_linked(old self, self, if result == a { b } else { a })
 
-  (parent, child) = if @key(a) <= @key(b) { (a, b) } else { (b, a) }
+  (parent, child) = if @key(a).rank() <= @key(b).rank() { (a, b) } else { (b, a) }
   @adopt(parent, child)
   parent
 }
@@ -213,7 +223,9 @@ pub spec fn Links.line_of(self, member: Int) -> Int? {
 
 pub spec fn Links.is_in(self, name: Int, member: Int) -> Bool { @line_of(member) == some(name) }
 
-pub spec fn Links.key_of(self, member: Int) -> Int { @nodes.get(member)?.key else 0 }
+pub spec fn Links.key_of(self, member: Int) -> Int {
+  if @nodes.get(member) is some(node) { node.key.rank() } else { 0 }
+}
 
 // All the members that joined this line, and haven't left, are in the tree under its root.
 pub spec fn Links.agrees_with(self, line: Line) -> Bool {
@@ -225,7 +237,7 @@ pub spec fn Links.agrees_with(self, line: Line) -> Bool {
     }
 }
 
-pub spec fn same_places(before: Links, after: Links, except: Int) -> Bool {
+pub spec fn same_places<K: Ranked + Plain>(before: Links<K>, after: Links<K>, except: Int) -> Bool {
   every member in 0..before.size() {
     member == except
       or (after.line_of(member) == before.line_of(member)
@@ -233,14 +245,18 @@ pub spec fn same_places(before: Links, after: Links, except: Int) -> Bool {
   }
 }
 
-pub spec fn keeps_other_lines(before: Links, after: Links, name: Int) -> Bool {
+pub spec fn keeps_other_lines<K: Ranked + Plain>(
+  before: Links<K>,
+  after: Links<K>,
+  name: Int,
+) -> Bool {
   every other: Line {
     if other.name != name and before.agrees_with(other) { after.agrees_with(other) }
   }
 }
 
 // A line has a first member unless it has none at all, and no other has a lower key.
-pub proof fn first_is_lowest(links: Links, line: Line) {
+pub proof fn first_is_lowest<K: Ranked + Plain>(links: Links<K>, line: Line) {
   require links.agrees_with(line)
   claim if line.first() is some(first) { links.is_in(line.name, first) }
   claim every member in 0..links.size() {

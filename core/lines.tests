@@ -1,8 +1,8 @@
 import random
 
 fn links_for(member_count: Size) -> Links {
-  var links = Links.new()
-  for _ in 0..member_count { links.add_member() }
+  var links = Links<Int>.new()
+  for _ in 0..member_count { links.add_member(0) }
   links
 }
 
@@ -38,5 +38,26 @@ test "two lines that share their links each agree with a Map" (seed: u64) {
     if lines[side].first() is some(first) {
       expect keys[side].get(first) == keys[side].values().min()
     }
+  }
+}
+
+data Seat { row: Int, number: u8 }
+
+Seat is Ranked {
+  fn rank(self) -> i128 { i128(@row) * 256 + @number }
+}
+
+test "a key's rank can break ties, even between the largest Ints" {
+  last = Int.max_value()
+  seats = [Seat { row: last, number: 2 }, Seat { row: last, number: 1 }, Seat { row: 0, number: 3 }]
+  var links = Links<Seat>.new(), line = Line.new(proof_only(0))
+  for member, seat in seats {
+    links.add_member(seat)
+    links.join(edit line, u32(member), seat)
+  }
+
+  for member in reverse 0..seats.size {
+    expect line.first() == u32(member)
+    links.leave(edit line, u32(member))
   }
 }
