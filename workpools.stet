@@ -6,10 +6,10 @@
 
 pub module
 
-part core/scheduler, core/terms, core/soundness, core/lemmas, core/progress
+part core/scheduler, core/deadlines, core/terms, core/soundness, core/lemmas, core/progress
 
 import ./core/generations { Generation, Generations }
-import ./core/lines { Line, Links, Member, first_is_lowest, same_places }
+import ./core/lines { Line, Links, Member, Ranked, first_is_lowest, same_places }
 import ./core/workers { Workers }
 
 pub type Span = Duration where it >= 0s
@@ -37,8 +37,10 @@ Queue is Equal
 pub data Run { item: Item, queue: Queue, worker: Worker }
 
 // A run has the CPU from when it's `started` or `resumed` until it has `slept` or `finished`, or
-// until another is `resumed`.
+// until another is `resumed`. An item that has `expired` has reached its deadline, and has just
+// been submitted to that queue.
 pub type Event =
+  | expired(Item, Queue)
   | started(Run)
   | slept(Run)
   | resumed(Run)
@@ -53,25 +55,26 @@ pub type Ticket { goal: Goal }
 type Goal = drained(Queue, Generation) | stopped(Member, Int) | nothing
 
 // The ticket is done when the item has stopped running, which is at once if it wasn't.
-pub data Cancellation { was_pending: Bool, ticket: Ticket }
+pub data Cancellation { was_pending: Bool, was_armed: Bool, ticket: Ticket }
 
-// Why a submission wasn't accepted. A flush doesn't wait for one that was refused.
-pub type Refusal = pending_elsewhere(Queue) | being_canceled
+// Why an item wasn't submitted or armed. A flush doesn't wait for a submission that was refused.
+pub type Refusal = pending_elsewhere(Queue) | armed_elsewhere(Queue) | being_canceled
 
 Refusal is Shown {
   fn text(self) -> Text {
     match self {
       :pending_elsewhere(_) => "the item is pending on another queue"
+      :armed_elsewhere(_) => "the item is armed for another queue"
       :being_canceled => "the item is being canceled"
     }
   }
 }
 
-// An item can't be removed while it's pending or running.
+// An item can't be removed while it's armed, pending or running.
 pub data StillBusy {}
 
 StillBusy is Shown {
-  fn text(self) -> Text { "the item is still pending or running" }
+  fn text(self) -> Text { "the item is still armed, pending or running" }
 }
 
 // The clock ends after about 36,000 years.
@@ -149,6 +152,7 @@ pub fn Pool.add_item(edit self, take steps: List<Step>) -> Item {
 
   @scheduler.pending_links.add_member(0)
   @scheduler.running_links.add_member(0)
+  @scheduler.armed_links.add_member(blank_deadline)
   @scheduler.items.push(ItemState { steps })
   Item { index: u32(@scheduler.items.size - 1), serial: 0 }
 }
@@ -163,7 +167,7 @@ pub fn Pool.remove_item(edit self, item: Item) fails StillBusy {
       and @scheduler.items[item.index].serial > item.serial
   }
 
-  if @is_pending(item) or @is_running(item) { fail StillBusy {} }
+  if @deadline(item) is not none or @is_pending(item) or @is_running(item) { fail StillBusy {} }
   @scheduler.items[item.index].is_vacant = true
   @scheduler.items[item.index].serial += 1
   @scheduler.items[item.index].steps = []
@@ -171,7 +175,8 @@ pub fn Pool.remove_item(edit self, item: Item) fails StillBusy {
 }
 
 // Asks for one run of an item. Returns false if it was already pending, since that run will do. An
-// item stops being pending when it starts, so one that's running gets another run afterward.
+// item stops being pending when it starts, so one that's running gets another run afterward. If it
+// was armed for this queue, its deadline is dropped.
 pub fn Pool.submit(edit self, item: Item, queue: Queue) -> ignorable Bool fails Refusal {
   claim never allocates
   claim if (old self).is_pending(item) or fails { identical(self, old self) }
@@ -194,16 +199,45 @@ pub fn Pool.submit(edit self, item: Item, queue: Queue) -> ignorable Bool fails 
   claim same_running(old @scheduler.items, @scheduler.items, except: none)
     and same_pending(old @scheduler.items, @scheduler.items, except: item.index)
 
-  if @scheduler.state(item).pending is some(pending) {
+  if not @scheduler.state(item).takes_request(queue) { return false }
+  @scheduler.drop_deadline(item.index)
+  @scheduler.enqueue(item.index, queue)
+  true
+}
+
+// Has an item submitted after a delay, or at once if that's zero. Until then it isn't pending, and
+// no flush waits for it. Returns false, and changes nothing, if it was already armed or pending.
+pub fn Pool.arm(edit self, item: Item, queue: Queue, delay: Span) -> ignorable Bool fails Refusal {
+  claim never allocates
+
+  if @scheduler.state(item).deadline?.queue == queue { return false }
+  @rearm(item, queue, delay)
+}
+
+// Like `arm`, but an item that's already armed gets a fresh deadline, whether earlier or later.
+pub fn Pool.rearm(edit self, item: Item, queue: Queue, delay: Span) -> ignorable Bool
+    fails Refusal {
+  claim never allocates
+
+  if delay == 0s { return @submit(item, queue) }
+  if not @scheduler.state(item).takes_request(queue) { return false }
+  @scheduler.drop_deadline(item.index)
+  @scheduler.set_deadline(item.index, queue, delay)
+  true
+}
+
+// Whether to go ahead with submitting or arming an item. There's no need if it's pending there.
+fn ItemState.takes_request(self, queue: Queue) -> Bool fails Refusal {
+  if @pending is some(pending) {
     if pending.submission.queue == queue { return false }
     fail :pending_elsewhere(pending.submission.queue)
   }
 
-  if @scheduler.state(item).running is some(running) and running.is_canceled {
-    fail :being_canceled
+  if @deadline is some(deadline) and deadline.queue != queue {
+    fail :armed_elsewhere(deadline.queue)
   }
 
-  @scheduler.enqueue(item.index, queue)
+  if @running is some(running) and running.is_canceled { fail :being_canceled }
   true
 }
 
@@ -225,8 +259,8 @@ pub fn Pool.flush(edit self, queue: Queue) -> Ticket {
   Ticket { goal: :drained(queue, @scheduler.queues[queue.index].generations.close()) }
 }
 
-// Drops an item's pending run. A run that has started is left to finish, and until it has, the item
-// can't be submitted, so it's idle at the moment when the ticket is done.
+// Drops an item's deadline or pending run. A run that has started is left to finish, and until it
+// has, the item can't be submitted or armed, so it's idle at the moment when the ticket is done.
 pub fn Pool.cancel(edit self, item: Item) -> Cancellation {
   claim never allocates
   claim not @is_pending(item) and result.was_pending == (old self).is_pending(item)
@@ -243,13 +277,15 @@ pub fn Pool.cancel(edit self, item: Item) -> Cancellation {
     and same_pending(old @scheduler.items, @scheduler.items, except: item.index)
 
   was_pending = @is_pending(item)
+  was_armed = @scheduler.drop_deadline(item.index)
   if was_pending { @scheduler.withdraw(item.index) }
   edit running = @scheduler.state(item).running
-    else return Cancellation { was_pending, ticket: Ticket { goal: :nothing } }
+    else return Cancellation { was_pending, was_armed, ticket: Ticket { goal: :nothing } }
 
   running.is_canceled = true
   Cancellation {
     was_pending,
+    was_armed,
     ticket: Ticket { goal: :stopped(item.index, running.submission.number) },
   }
 }
@@ -365,6 +401,8 @@ pub fn Pool.next_event(edit self, until: Duration? = none) -> Event? {
     invariant (old @scheduler).wastes_no_time() or identical(self, old self)
     decreases max((until?.micros() else end_of_time) - @scheduler.time, 0)
 
+    // Expiries come before the other events of their instant.
+    if @scheduler.expire() is some(event) { return event }
     if @scheduler.act() is some(event) {
       proof if event is :started(run) { may_start(old @scheduler, run) }
       return event
@@ -394,6 +432,12 @@ pub fn Pool.advance(edit self, span: Span) {
 
 // The simulated time since the pool was made.
 pub fn Pool.now(self) -> Duration { @scheduler.time * 1us }
+
+// When an item will expire, or none if it isn't armed. A deadline past the clock's end never
+// expires, and reads as the clock's end, since that's the longest Duration.
+pub fn Pool.deadline(self, item: Item) -> Duration? {
+  (try @scheduler.state(item).deadline).time * 1us
+}
 
 // Whether an item has a run that's yet to start.
 pub fn Pool.is_pending(self, item: Item) -> Bool { @scheduler.state(item).pending is not none }

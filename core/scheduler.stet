@@ -10,8 +10,8 @@ const end_of_time = 1 << 60
 
 // `time` is in microseconds. An item can be pending and running at once, so it has two sets of
 // links: one for `ready` and the backlogs, and one for `awake` and `asleep`. `asleep` is ordered by
-// waking time, and the other lines by submission number. `last_finish` lets a claim say when
-// `wait` stops.
+// waking time, and those others by submission number. `armed` is ordered by deadline, and has its
+// own links for those larger keys. `last_finish` lets a claim say when `wait` stops.
 type Scheduler {
   items: List<ItemState> = [],
   vacant: List<Member> = [],
@@ -27,6 +27,9 @@ type Scheduler {
   running_links: Links = Links.new(),
   awake: Line = Line.new(proof_only(awake_name)),
   asleep: Line = Line.new(proof_only(asleep_name)),
+  deadline_count: Count = 0,
+  armed_links: Links<Deadline> = Links.new(),
+  armed: Line = Line.new(proof_only(armed_name)),
 }
 
 // Each of a queue's runs needs one of its slots, from when it leaves the backlog until it finishes.
@@ -46,6 +49,7 @@ type ItemState {
   serial: Int = 0,
   is_vacant: Bool = false,
   steps: List<Step>,
+  deadline: Deadline? = none,
   pending: Pending? = none,
   running: Running? = none,
 }
@@ -76,7 +80,7 @@ type Cpu = held(Member) | free | blocked
 
 type Source = idle | new | rescuer
 
-// Does the next thing that's due at the present time, if there is one.
+// Does the next thing that's due at the present time, other than an expiry, if there is one.
 fn Scheduler.act(edit self) -> Event? {
   proved require @is_sound()
   claim terminates
@@ -133,6 +137,7 @@ fn Scheduler.pass_time(edit self, until: Duration?) -> Bool {
   var due = @workers.next_retirement() else Int.max_value()
   proof first_is_lowest(@running_links, @asleep)
   if @asleep.first() is some(sleeper) { due = min(due, @running_links.key(sleeper)) }
+  if @armed.first() is some(index) { due = min(due, @deadline(index).time) }
   if @cpu is :held(holder) { due = min(due, @time + @running(holder).compute_left) }
 
   is_reached = due <= (until?.micros() else end_of_time)

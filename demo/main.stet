@@ -17,6 +17,7 @@ fn Machine.say(self, news: Str) {
 
 fn Machine.show(self, event: Event) {
   @say(match event {
+    :expired(item, _) => "  {@names[item]} expires"
     :started(run) => "  {@names[run.item]} starts on {run.worker}"
     :slept(run) => "  {@names[run.item]} sleeps"
     :resumed(run) => "  {@names[run.item]} resumes"

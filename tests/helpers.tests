@@ -1,4 +1,4 @@
-import workpools { Event, Item, Pool, Run }
+import workpools { Event, Item, Pool }
 
 // Runs a pool up to a time, and describes each event, as in "3 b starts on 2". That begins with the
 // time in milliseconds, and the items are named a, b, c and so on.
@@ -11,26 +11,27 @@ pub fn story(edit pool: Pool, items: [Item], until: Duration = 1s) -> List<Text>
   lines
 }
 
-// The same, with just the starts and finishes.
+// The same, with just the expiries, starts and finishes.
 pub fn outline(edit pool: Pool, items: [Item], until: Duration = 1s) -> List<Text> {
   story(edit pool, items, until)
-    .filter(line => line.contains("starts") or line.contains("finishes"))
+    .filter(line => ["expires", "starts", "finishes"].any(verb => line.contains(verb)))
 }
 
 fn describe(event: Event, items: [Item]) -> Text {
   match event {
+    :expired(item, _) => "{name(item, items)} expires"
     :started(run) => match run.worker {
-      :numbered(number) => "{name(run, items)} starts on {number}"
-      :rescuer => "{name(run, items)} starts on the rescuer"
+      :numbered(number) => "{name(run.item, items)} starts on {number}"
+      :rescuer => "{name(run.item, items)} starts on the rescuer"
     }
-    :slept(run) => "{name(run, items)} sleeps"
-    :resumed(run) => "{name(run, items)} resumes"
-    :finished(run) => "{name(run, items)} finishes"
+    :slept(run) => "{name(run.item, items)} sleeps"
+    :resumed(run) => "{name(run.item, items)} resumes"
+    :finished(run) => "{name(run.item, items)} finishes"
     :worker_added(worker) => "{worker} is added"
     :worker_retired(worker) => "{worker} retires"
   }
 }
 
-fn name(run: Run, items: [Item]) -> Char {
-  Char("abcdefgh".bytes[items.find(run.item) else panic("the test has named every item")])
+fn name(item: Item, items: [Item]) -> Char {
+  Char("abcdefgh".bytes[items.find(item) else panic("the test has named every item")])
 }

@@ -46,6 +46,7 @@ fn Watcher.see_start(edit self, run: Run) {
 
 fn Watcher.see(edit self, event: Event) {
   match event {
+    :expired(_, _) => panic("nothing was armed")
     :started(run) => @see_start(run)
     :slept(run) => @asleep.push(run)
     :resumed(run) => @asleep.retain(other => other != run)
