@@ -13,6 +13,7 @@ import ./core/lines { Line, Links, Member, Ranked, first_is_lowest, same_places 
 import ./core/workers { Workers }
 
 pub type Span = Duration where it >= 0s
+pub type Interval = Duration where it > 0s
 
 // Computing needs the CPU. Sleeping gives up the CPU, but keeps the worker.
 pub type Step = compute(Span) | sleep(Span)
@@ -133,9 +134,12 @@ pub fn Pool.add_queue(edit self, concurrency: Concurrency, is_urgent: Bool = fal
   Queue { index: u32(@scheduler.queues.size - 1) }
 }
 
-// Adds an item that takes these steps each time it runs. This allocates all that `submit` will
-// need.
-pub fn Pool.add_item(edit self, take steps: List<Step>) -> Item {
+// Adds an item that takes these steps each time it runs. This allocates all that submitting or
+// arming it will need.
+//
+// An interval starts nothing. But whenever a run finishes, the item is armed for that run's queue
+// with the interval as its delay, unless it's already armed, pending or being canceled.
+pub fn Pool.add_item(edit self, take steps: List<Step>, interval: Interval? = none) -> Item {
   claim @scheduler.has_item(result) and @scheduler.items[result.index].steps == steps
   claim only_edits_idle_item(old @scheduler, @scheduler, result.index)
 
@@ -147,13 +151,14 @@ pub fn Pool.add_item(edit self, take steps: List<Step>) -> Item {
   if @scheduler.vacant.pop() is some(index) {
     @scheduler.items[index].is_vacant = false
     @scheduler.items[index].steps = steps
+    @scheduler.items[index].interval = interval
     return Item { index, serial: @scheduler.items[index].serial }
   }
 
   @scheduler.pending_links.add_member(0)
   @scheduler.running_links.add_member(0)
   @scheduler.armed_links.add_member(blank_deadline)
-  @scheduler.items.push(ItemState { steps })
+  @scheduler.items.push(ItemState { steps, interval })
   Item { index: u32(@scheduler.items.size - 1), serial: 0 }
 }
 
@@ -306,7 +311,8 @@ pub fn Pool.is_done(self, ticket: Ticket) -> Bool {
   }
 }
 
-// Runs until a ticket is done, and stops right there.
+// Runs until a ticket is done, and stops right there. If it never will be, this fails once the
+// events run out, and a repeating item can keep them coming until the clock ends.
 pub fn Pool.wait(edit self, ticket: Ticket) fails OutOfTime {
   claim terminates
   claim only_ran(old @scheduler, @scheduler)
@@ -352,6 +358,7 @@ pub fn Pool.set_memory(edit self, memory: Memory) {
 
 // Runs until something happens, and returns it. If nothing will by the time `until`, it moves the
 // clock on to that time and returns none. With no `until`, it returns none once nothing ever will.
+// Events needn't run out while an item repeats, so give an `until` to a loop that takes them all.
 pub fn Pool.next_event(edit self, until: Duration? = none) -> Event? {
   claim terminates
   claim if result is not none { makes_progress(old @scheduler, @scheduler) }

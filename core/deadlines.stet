@@ -41,6 +41,13 @@ fn Scheduler.expire(edit self) -> Event? {
   :expired(Item { index, serial: @items[index].serial }, deadline.queue)
 }
 
+// The delay to arm an item with as its run finishes, if it's to be armed then.
+fn ItemState.repeats_after(self) -> Interval? {
+  interval = try @interval
+  if @deadline is not none or @pending is not none or @running?.is_canceled == true { return none }
+  interval
+}
+
 fn Scheduler.deadline(self, index: Member) -> Deadline {
   @items[index].deadline else panic("only an armed item is in line to expire")
 }

@@ -49,6 +49,7 @@ type ItemState {
   serial: Int = 0,
   is_vacant: Bool = false,
   steps: List<Step>,
+  interval: Interval? = none,
   deadline: Deadline? = none,
   pending: Pending? = none,
   running: Running? = none,
@@ -194,6 +195,7 @@ fn Scheduler.finish(edit self, index: Member) -> Run {
   submission = @running(index).submission
   @last_finish = proof_only(Finish { submission, time: @time })
   @queues[run.queue.index].generations.leave(submission.generation)
+  if @items[index].repeats_after() is some(interval) { @set_deadline(index, run.queue, interval) }
   @items[index].running = none
   @cpu = :free
   @workers.release(run.worker, @time)
