@@ -6,10 +6,11 @@
 
 pub module
 
-part core/scheduler, core/deadlines, core/terms, core/soundness, core/lemmas, core/progress
+part core/scheduler, core/terms, core/soundness, core/lemmas, core/progress
 
+import ./core/deadlines { Deadline, Deadlines }
 import ./core/generations { Generation, Generations }
-import ./core/lines { Line, Links, Member, Ranked, first_is_lowest, same_places }
+import ./core/lines { Line, Links, Member, first_is_lowest, same_places }
 import ./core/workers { Workers }
 
 pub type Span = Duration where it >= 0s
@@ -157,7 +158,7 @@ pub fn Pool.add_item(edit self, take steps: List<Step>, interval: Interval? = no
 
   @scheduler.pending_links.add_member(0)
   @scheduler.running_links.add_member(0)
-  @scheduler.armed_links.add_member(blank_deadline)
+  @scheduler.deadlines.add_item()
   @scheduler.items.push(ItemState { steps, interval })
   Item { index: u32(@scheduler.items.size - 1), serial: 0 }
 }
@@ -204,8 +205,8 @@ pub fn Pool.submit(edit self, item: Item, queue: Queue) -> ignorable Bool fails 
   claim same_running(old @scheduler.items, @scheduler.items, except: none)
     and same_pending(old @scheduler.items, @scheduler.items, except: item.index)
 
-  if not @scheduler.state(item).takes_request(queue) { return false }
-  @scheduler.drop_deadline(item.index)
+  if not @scheduler.takes_request(item, queue) { return false }
+  @scheduler.deadlines.drop(item.index)
   @scheduler.enqueue(item.index, queue)
   true
 }
@@ -215,7 +216,7 @@ pub fn Pool.submit(edit self, item: Item, queue: Queue) -> ignorable Bool fails 
 pub fn Pool.arm(edit self, item: Item, queue: Queue, delay: Span) -> ignorable Bool fails Refusal {
   claim never allocates
 
-  if @scheduler.state(item).deadline?.queue == queue { return false }
+  if @scheduler.deadline(item)?.queue == queue.index { return false }
   @rearm(item, queue, delay)
 }
 
@@ -225,24 +226,8 @@ pub fn Pool.rearm(edit self, item: Item, queue: Queue, delay: Span) -> ignorable
   claim never allocates
 
   if delay == 0s { return @submit(item, queue) }
-  if not @scheduler.state(item).takes_request(queue) { return false }
-  @scheduler.drop_deadline(item.index)
-  @scheduler.set_deadline(item.index, queue, delay)
-  true
-}
-
-// Whether to go ahead with submitting or arming an item. There's no need if it's pending there.
-fn ItemState.takes_request(self, queue: Queue) -> Bool fails Refusal {
-  if @pending is some(pending) {
-    if pending.submission.queue == queue { return false }
-    fail :pending_elsewhere(pending.submission.queue)
-  }
-
-  if @deadline is some(deadline) and deadline.queue != queue {
-    fail :armed_elsewhere(deadline.queue)
-  }
-
-  if @running is some(running) and running.is_canceled { fail :being_canceled }
+  if not @scheduler.takes_request(item, queue) { return false }
+  @scheduler.deadlines.set(item.index, @scheduler.time + delay.micros(), queue.index)
   true
 }
 
@@ -282,7 +267,7 @@ pub fn Pool.cancel(edit self, item: Item) -> Cancellation {
     and same_pending(old @scheduler.items, @scheduler.items, except: item.index)
 
   was_pending = @is_pending(item)
-  was_armed = @scheduler.drop_deadline(item.index)
+  was_armed = @scheduler.deadlines.drop(item.index)
   if was_pending { @scheduler.withdraw(item.index) }
   edit running = @scheduler.state(item).running
     else return Cancellation { was_pending, was_armed, ticket: Ticket { goal: :nothing } }
@@ -442,9 +427,7 @@ pub fn Pool.now(self) -> Duration { @scheduler.time * 1us }
 
 // When an item will expire, or none if it isn't armed. A deadline past the clock's end never
 // expires, and reads as the clock's end, since that's the longest Duration.
-pub fn Pool.deadline(self, item: Item) -> Duration? {
-  (try @scheduler.state(item).deadline).time * 1us
-}
+pub fn Pool.deadline(self, item: Item) -> Duration? { (try @scheduler.deadline(item)).time * 1us }
 
 // Whether an item has a run that's yet to start.
 pub fn Pool.is_pending(self, item: Item) -> Bool { @scheduler.state(item).pending is not none }

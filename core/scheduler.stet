@@ -10,8 +10,8 @@ const end_of_time = 1 << 60
 
 // `time` is in microseconds. An item can be pending and running at once, so it has two sets of
 // links: one for `ready` and the backlogs, and one for `awake` and `asleep`. `asleep` is ordered by
-// waking time, and those others by submission number. `armed` is ordered by deadline, and has its
-// own links for those larger keys. `last_finish` lets a claim say when `wait` stops.
+// waking time, and the other lines by submission number. `last_finish` lets a claim say when
+// `wait` stops.
 type Scheduler {
   items: List<ItemState> = [],
   vacant: List<Member> = [],
@@ -27,9 +27,7 @@ type Scheduler {
   running_links: Links = Links.new(),
   awake: Line = Line.new(proof_only(awake_name)),
   asleep: Line = Line.new(proof_only(asleep_name)),
-  deadline_count: Count = 0,
-  armed_links: Links<Deadline> = Links.new(),
-  armed: Line = Line.new(proof_only(armed_name)),
+  deadlines: Deadlines = Deadlines.new(),
 }
 
 // Each of a queue's runs needs one of its slots, from when it leaves the backlog until it finishes.
@@ -50,7 +48,6 @@ type ItemState {
   is_vacant: Bool = false,
   steps: List<Step>,
   interval: Interval? = none,
-  deadline: Deadline? = none,
   pending: Pending? = none,
   running: Running? = none,
 }
@@ -80,6 +77,18 @@ type Finish { submission: Submission, time: Int }
 type Cpu = held(Member) | free | blocked
 
 type Source = idle | new | rescuer
+
+// Submits the item with the first deadline, if that's due.
+fn Scheduler.expire(edit self) -> Event? {
+  claim never allocates
+
+  (index, deadline) = try @deadlines.first()
+  if deadline.time > @time { return none }
+  queue = Queue { index: deadline.queue }
+  @deadlines.drop(index)
+  @enqueue(index, queue)
+  :expired(Item { index, serial: @items[index].serial }, queue)
+}
 
 // Does the next thing that's due at the present time, other than an expiry, if there is one.
 fn Scheduler.act(edit self) -> Event? {
@@ -138,7 +147,7 @@ fn Scheduler.pass_time(edit self, until: Duration?) -> Bool {
   var due = @workers.next_retirement() else Int.max_value()
   proof first_is_lowest(@running_links, @asleep)
   if @asleep.first() is some(sleeper) { due = min(due, @running_links.key(sleeper)) }
-  if @armed.first() is some(index) { due = min(due, @deadline(index).time) }
+  if @deadlines.first() is some((_, deadline)) { due = min(due, deadline.time) }
   if @cpu is :held(holder) { due = min(due, @time + @running(holder).compute_left) }
 
   is_reached = due <= (until?.micros() else end_of_time)
@@ -195,7 +204,10 @@ fn Scheduler.finish(edit self, index: Member) -> Run {
   submission = @running(index).submission
   @last_finish = proof_only(Finish { submission, time: @time })
   @queues[run.queue.index].generations.leave(submission.generation)
-  if @items[index].repeats_after() is some(interval) { @set_deadline(index, run.queue, interval) }
+  if @repeats_after(index) is some(interval) {
+    @deadlines.set(index, @time + interval.micros(), run.queue.index)
+  }
+
   @items[index].running = none
   @cpu = :free
   @workers.release(run.worker, @time)
@@ -205,6 +217,13 @@ fn Scheduler.finish(edit self, index: Member) -> Run {
   }
 
   run
+}
+
+// The delay to arm an item with as its run finishes, if it's to be armed then.
+fn Scheduler.repeats_after(self, index: Member) -> Interval? {
+  interval = try @items[index].interval
+  has_next_run = @deadlines.get(index) is not none or @items[index].pending is not none
+  if has_next_run or @running(index).is_canceled { none } else { interval }
 }
 
 fn Scheduler.wake_sleepers(edit self) {
@@ -374,6 +393,22 @@ fn Scheduler.resume(edit self) -> Event? {
   :resumed(@run_of(index))
 }
 
+// Whether to go ahead with submitting or arming an item. There's no need if it's pending there.
+fn Scheduler.takes_request(self, item: Item, queue: Queue) -> Bool fails Refusal {
+  state = @state(item)
+  if state.pending is some(pending) {
+    if pending.submission.queue == queue { return false }
+    fail :pending_elsewhere(pending.submission.queue)
+  }
+
+  if @deadlines.get(item.index) is some(deadline) and deadline.queue != queue.index {
+    fail :armed_elsewhere(Queue { index: deadline.queue })
+  }
+
+  if state.running is some(running) and running.is_canceled { fail :being_canceled }
+  true
+}
+
 // Adds a pending run.
 fn Scheduler.enqueue(edit self, index: Member, to: Queue) {
   proved require @is_sound() and @items.get(index) is some(state) and state.pending is none
@@ -453,6 +488,11 @@ fn Scheduler.state(self, item: Item) -> edit ItemState {
   edit state = @items[item.index]
   if state.serial != item.serial or state.is_vacant { panic("the item has been removed") }
   state
+}
+
+fn Scheduler.deadline(self, item: Item) -> Deadline? {
+  _ = @state(item)  // This checks the handle.
+  @deadlines.get(item.index)
 }
 
 fn Scheduler.running(self, index: Member) -> edit Running {

@@ -19,7 +19,6 @@ spec fn ready_name(lane: Int) -> Int { -1 - lane }
 
 const awake_name = 0
 const asleep_name = 1
-const armed_name = 0
 
 // Each pending run is in the line that its place says, by its number, and nothing else is in one.
 spec fn pending_in_line(

@@ -175,3 +175,19 @@ test "a negative delay is a panic, even where it would set no deadline" {
     ask(edit pool, request, item, queue)
   }) fails tasks.StopReport { .. }
 }
+
+test "a removed item's handle can't reach the deadline of the item that takes its place" {
+  request: Request? = each(none, :arm(1ms), :rearm(1ms))
+  sim.allow_panics(1)
+  expect tasks.isolated(() => {
+    var pool = Pool.new()
+    (item, queue) = (pool.add_item([]), pool.add_queue(:ordered))
+    pool.remove_item(item)
+    pool.arm(pool.add_item([]), queue, 5ms)
+    if request is some(call) {
+      ask(edit pool, call, item, queue)
+    } else {
+      pool.deadline(item) is none
+    }
+  }) fails tasks.StopReport { .. }
+}
