@@ -72,9 +72,9 @@ type Running {
 
 type Finish { submission: Submission, time: Int }
 
-// Nobody holds the CPU if it's `free` or `blocked`. It's `blocked` if its last holder went to
-// sleep.
-type Cpu = held(Member) | free | blocked
+// If nobody holds the CPU, it's `blocked` if its last holder went to sleep, `left_by_rescuer` if
+// that was the rescuer and it finished, and otherwise `free`.
+type Cpu = held(Member) | free | blocked | left_by_rescuer
 
 type Source = idle | new | rescuer
 
@@ -209,7 +209,7 @@ fn Scheduler.finish(edit self, index: Member) -> Run {
   }
 
   @items[index].running = none
-  @cpu = :free
+  @cpu = if run.worker == :rescuer { :left_by_rescuer } else { :free }
   @workers.release(run.worker, @time)
   @release_slot(run.queue)
   if @items[index].pending is some(pending) and pending.place == :parked {
@@ -296,7 +296,8 @@ fn Scheduler.worker_source(self) -> Source? {
   // The CPU is also let go when the rescuer finishes, but that's no reason to grow. So even if
   // memory is back, the rescuer may have to stay on, or urgent work would wait for later work.
   if @memory == :available and (@cpu == :blocked or @awake.is_empty()) { return :new }
-  if @workers.is_rescuer_free { :rescuer } else { none }
+  may_rescue = @memory == :exhausted or @cpu == :left_by_rescuer
+  if may_rescue and @workers.is_rescuer_free { :rescuer } else { none }
 }
 
 // Returns the item with the earliest submission that could start.

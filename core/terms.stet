@@ -258,7 +258,7 @@ spec fn Scheduler.has_just_finished(self, submission: Submission?) -> Bool {
   @last_finish is some(finish)
     and submission == finish.submission
     and finish.time == @time
-    and @cpu == :free
+    and @cpu is :free | :left_by_rescuer
 }
 
 spec fn Scheduler.records_finish(self, event: Event?, before: [ItemState]) -> Bool {
@@ -300,12 +300,15 @@ spec fn Scheduler.may_grow(self) -> Bool {
   @memory == :available and (@cpu == :blocked or every at in 0..@items.size { not @is_awake(at) })
 }
 
+// Memory is exhausted, or the rescuer was itself the last to have the CPU.
+spec fn Scheduler.may_rescue(self) -> Bool { @memory == :exhausted or @cpu == :left_by_rescuer }
+
 // All that the item's pending run lacks is the CPU.
 spec fn Scheduler.can_start(self, index: Int) -> Bool {
   @is_startable(index)
     and (@workers.idle_count() > 0
       or @may_grow()
-      or (@pending_lane(index) == :urgent and @workers.is_rescuer_free))
+      or (@pending_lane(index) == :urgent and @may_rescue() and @workers.is_rescuer_free))
 }
 
 spec fn Scheduler.sleeps_past(self, index: Int, time: Int) -> Bool {
@@ -367,7 +370,7 @@ spec fn cpu_after(event: Event?, before: Cpu) -> Cpu {
   match event {
     some(:started(run)) | some(:resumed(run)) => :held(run.item.index)
     some(:slept(_)) => :blocked
-    some(:finished(_)) => :free
+    some(:finished(run)) => if run.worker == :rescuer { :left_by_rescuer } else { :free }
     else => before
   }
 }
@@ -388,7 +391,10 @@ spec fn Scheduler.is_right_worker(self, run: Run) -> Bool {
   if @workers.idle_count() > 0 {
     run.worker != :rescuer
   } else {
-    run.worker == :rescuer and not @may_grow() and @queues.get(run.queue.index)?.lane == :urgent
+    run.worker == :rescuer
+      and @may_rescue()
+      and not @may_grow()
+      and @queues.get(run.queue.index)?.lane == :urgent
   }
 }
 

@@ -25,6 +25,7 @@ type Model {
   time: Int = 0,
   holder: Size? = none,
   has_blocked: Bool = false,
+  last_on_cpu: Worker? = none,
   memory: Memory = :available,
   idle: List<(Worker, Int)> = [(:numbered(1), 0)],
   worker_count: Int = 1,
@@ -70,6 +71,7 @@ fn Model.can_start(self, at: Size) -> Bool {
   if not plan.has_room(ahead) { return false }
 
   if not @idle.is_empty() or @may_grow() { return true }
+  if @memory == :available and @last_on_cpu != :rescuer { return false }
   plan.is_urgent and not @jobs.any(other => other.phase == :started and other.worker == :rescuer)
 }
 
@@ -81,6 +83,7 @@ fn Model.run(self, at: Size, rig: Rig) -> Run {
 
 fn Model.carry_on(edit self, at: Size, rig: Rig) -> Event? {
   run = @run(at, rig)
+  @last_on_cpu = run.worker
   edit job = @jobs[at]
   for step in @scenario.scripts[job.item][job.steps_taken..] {
     if job.compute_left > 0 { break }

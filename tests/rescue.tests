@@ -100,3 +100,26 @@ test "a rescued queue's flush doesn't wait for later work, whether or not memory
   pool.wait(flush)
   expect pool.now() == 4ms and pool.worker_count() <= 2
 }
+
+test "while there's memory, the rescuer doesn't step in after another worker has had the CPU" {
+  var pool = Pool.new(idle_timeout: 1ms)
+  (urgent, ordinary) = (pool.add_queue(:ordered, is_urgent: true), pool.add_queue(:concurrent))
+  blocker = pool.add_item([:sleep(1h)])
+  (held_up, sleeper, timer) = (pool.add_item([]), pool.add_item([:sleep(5ms)]), pool.add_item([]))
+
+  // The blocker's second run has the urgent queue's only slot.
+  pool.submit(blocker, ordinary)
+  pool.advance(0s)
+  for item in [blocker, held_up] { pool.submit(item, urgent) }
+
+  // The last worker to have the CPU finishes and retires, so none is idle when the sleeper wakes.
+  for item in [sleeper, pool.add_item([])] { pool.submit(item, ordinary) }
+  pool.arm(timer, ordinary, 5ms)
+  pool.advance(4ms)
+  expect pool.next_event() == :expired(timer, ordinary) and pool.idle_worker_count() == 0
+
+  // The expiry lets a driver free that slot after the sleeper wakes, and before it resumes.
+  _ = pool.cancel(blocker)
+  expect story(edit pool, [held_up, sleeper, timer])[..3]
+    == ["5 b resumes", "5 b finishes", "5 a starts on 2"]
+}
