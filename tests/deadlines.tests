@@ -1,17 +1,7 @@
 import sim
 import tasks
-import workpools { Item, Pool, Queue, StillBusy }
-import ./helpers { outline, story }
-
-type Request = submit | arm(Duration) | rearm(Duration)
-
-fn ask(edit pool: Pool, request: Request, item: Item, queue: Queue) -> Bool {
-  match request {
-    :submit => pool.submit(item, queue)
-    :arm(delay) => pool.arm(item, queue, delay)
-    :rearm(delay) => pool.rearm(item, queue, delay)
-  }
-}
+import workpools { Pool, StillBusy }
+import ./helpers { Request, ask, outline, story }
 
 const requests: List<Request> = [:submit, :arm(0s), :arm(9ms), :rearm(0s), :rearm(9ms)]
 

@@ -1,4 +1,15 @@
-import workpools { Event, Item, Pool }
+import workpools { Event, Item, Pool, Queue }
+
+// The ways to ask for a run.
+pub type Request = submit | arm(Duration) | rearm(Duration)
+
+pub fn ask(edit pool: Pool, request: Request, item: Item, queue: Queue) -> Bool {
+  match request {
+    :submit => pool.submit(item, queue)
+    :arm(delay) => pool.arm(item, queue, delay)
+    :rearm(delay) => pool.rearm(item, queue, delay)
+  }
+}
 
 // Runs a pool up to a time, and describes each event, as in "3 b starts on 2". That begins with the
 // time in milliseconds, and the items are named a, b, c and so on.

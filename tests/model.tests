@@ -2,6 +2,7 @@
 // decision, and moves its clock a microsecond at a time.
 
 import workpools { Event, Memory, Refusal, Run, Ticket, Worker }
+import ./helpers { Request, ask }
 import ./scenario { Rig, Scenario }
 
 type Phase = pending | started | over
@@ -17,11 +18,15 @@ type Job {
   is_canceled: Bool = false,
 }
 
-type Answer = accepted | already_pending | pending_elsewhere | being_canceled
+type Alarm { item: Size, queue: Size, time: Int }
 
+type Answer = accepted | unchanged | refused(Refusal)
+
+// `alarms` are in the order they were set.
 type Model {
   scenario: Scenario,
   jobs: List<Job> = [],
+  alarms: List<Alarm> = [],
   time: Int = 0,
   holder: Size? = none,
   has_blocked: Bool = false,
@@ -36,13 +41,30 @@ fn Model.job_of(self, item: Size, phase: Phase) -> Size? {
   @jobs.find_where(job => job.item == item and job.phase == phase)
 }
 
-fn Model.submit(edit self, item: Size, queue: Size) -> Answer {
+fn Model.alarm_of(self, item: Size) -> Alarm? { @alarms.first_where(alarm => alarm.item == item) }
+
+fn Model.ask(edit self, request: Request, item: Size, queue: Size, rig: Rig) -> Answer {
   if @job_of(item, :pending) is some(at) {
-    return if @jobs[at].queue == queue { :already_pending } else { :pending_elsewhere }
+    if @jobs[at].queue == queue { return :unchanged }
+    return :refused(:pending_elsewhere(rig.queues[@jobs[at].queue]))
   }
 
-  if @job_of(item, :started) is some(at) and @jobs[at].is_canceled { return :being_canceled }
-  @jobs.push(Job { item, queue })
+  if @job_of(item, :started) is some(at) and @jobs[at].is_canceled {
+    return :refused(:being_canceled)
+  }
+
+  if @alarm_of(item) is some(alarm) {
+    if alarm.queue != queue { return :refused(:armed_elsewhere(rig.queues[alarm.queue])) }
+    if request is :arm(_) { return :unchanged }
+  }
+
+  @alarms.retain(alarm => alarm.item != item)
+  match request {
+    :arm(delay) | :rearm(delay) if delay > 0s =>
+      @alarms.push(Alarm { item, queue, time: @time + delay.micros() })
+    else => @jobs.push(Job { item, queue })
+  }
+
   :accepted
 }
 
@@ -102,7 +124,15 @@ fn Model.carry_on(edit self, at: Size, rig: Rig) -> Event? {
   job.phase = :over
   (@holder, @has_blocked) = (none, false)
   if run.worker != :rescuer { @idle.push((run.worker, @time)) }
+  @repeat(@jobs[at])
   :finished(run)
+}
+
+fn Model.repeat(edit self, job: Job) {
+  interval = @scenario.intervals[job.item] else return
+  if @alarm_of(job.item) is none and @job_of(job.item, :pending) is none and not job.is_canceled {
+    @alarms.push(Alarm { item: job.item, queue: job.queue, time: @time + interval.micros() })
+  }
 }
 
 fn Model.start(edit self, at: Size, rig: Rig) -> Event {
@@ -120,6 +150,12 @@ fn Model.start(edit self, at: Size, rig: Rig) -> Event {
 }
 
 fn Model.event_now(edit self, rig: Rig) -> Event? {
+  if @alarms.find_where(alarm => alarm.time == @time) is some(at) {
+    Alarm { item, queue, .. } = @alarms.remove(at)
+    @jobs.push(Job { item, queue })
+    return :expired(rig.items[item], rig.queues[queue])
+  }
+
   if @holder is some(at) and @carry_on(at, rig) is some(event) { return event }
   for at in 0..@jobs.size {
     if @holder == at { break }
@@ -149,17 +185,19 @@ fn Model.next_event(edit self, until: Int, rig: Rig) -> Event? {
 // The pool and the model side by side. Each ticket is kept with the jobs that it waits for.
 type Pair { rig: Rig, model: Model, tickets: List<(Ticket, List<Size>)> = [] }
 
-fn Pair.submit(edit self, item: Size, queue: Size) -> Answer {
-  is_new = @rig.pool.submit(@rig.items[item], @rig.queues[queue]) catch refusal {
-    return if refusal == Refusal.being_canceled { :being_canceled } else { :pending_elsewhere }
+fn Pair.ask(edit self, request: Request, item: Size, queue: Size) -> Answer {
+  is_new = ask(edit @rig.pool, request, @rig.items[item], @rig.queues[queue]) catch refusal {
+    return :refused(refusal)
   }
 
-  if is_new { :accepted } else { :already_pending }
+  if is_new { :accepted } else { :unchanged }
 }
 
 fn Pair.cancel(edit self, item: Size) {
   cancellation = @rig.pool.cancel(@rig.items[item])
   expect cancellation.was_pending == (@model.job_of(item, :pending) is not none)
+  expect cancellation.was_armed == (@model.alarm_of(item) is not none)
+  @model.alarms.retain(alarm => alarm.item != item)
   if @model.job_of(item, :pending) is some(at) { @model.jobs[at].phase = :over }
   if @model.job_of(item, :started) is some(at) { @model.jobs[at].is_canceled = true }
   @tickets.push((cancellation.ticket, @model.unfinished(job => job.item == item)))
@@ -190,6 +228,7 @@ fn Pair.compare(self) {
   expect pool.now().micros() == @model.time
   expect pool.worker_count() == @model.worker_count and pool.idle_worker_count() == @model.idle.size
   for at, item in @rig.items {
+    expect pool.deadline(item)?.micros() == @model.alarm_of(at)?.time
     expect pool.is_pending(item) == (@model.job_of(at, :pending) is not none)
     expect pool.is_running(item) == (@model.job_of(at, :started) is not none)
   }
@@ -200,11 +239,12 @@ fn Pair.compare(self) {
 }
 
 test "a pool agrees with the plain version, event for event" (seed: u64) {
-  scenario = Scenario.new(seed)
+  scenario = Scenario.new(seed, has_deadlines: each(false, true))
   var pair = Pair { rig: scenario.rig(), model: Model { scenario } }
   for command in scenario.commands {
     match command {
-      :submit(item, queue) => expect pair.submit(item, queue) == pair.model.submit(item, queue)
+      :ask(request, item, queue) =>
+        expect pair.ask(request, item, queue) == pair.model.ask(request, item, queue, pair.rig)
       :flush(queue) => {
         jobs = pair.model.unfinished(job => job.queue == queue)
         pair.tickets.push((pair.rig.pool.flush(pair.rig.queues[queue]), jobs))
@@ -213,7 +253,8 @@ test "a pool agrees with the plain version, event for event" (seed: u64) {
       :cancel(item) => pair.cancel(item)
       :renew(item) => {
         is_idle = pair.model.unfinished(job => job.item == item).is_empty()
-        expect pair.rig.renew(item, scenario.scripts[item]) == is_idle
+          and pair.model.alarm_of(item) is none
+        expect pair.rig.renew(item, scenario) == is_idle
       }
       :set_memory(memory) => {
         pair.rig.pool.set_memory(memory)

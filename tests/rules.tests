@@ -1,17 +1,22 @@
 // Watches random workloads for the harms that NOTES.md rules out. Unlike the model, this knows
 // nothing of how the pool chooses what to run.
 
-import workpools { Event, Item, Memory, Queue, Run, Step, Ticket }
+import workpools { Event, Item, Memory, Queue, Run, Step, Ticket, Worker }
+import ./helpers { Request, ask }
 import ./scenario { Command, QueuePlan, Rig, Scenario }
+
+type Alarm { item: Item, queue: Queue, time: Duration }
 
 type Watcher {
   scenario: Scenario,
   rig: Rig,
   memory: Memory = :available,
+  alarms: List<Alarm> = [],
   owed: List<(Item, Queue)> = [],
   in_progress: List<(Run, Duration)> = [],
   asleep: List<Run> = [],
   last_turn: Event? = none,
+  last_on_cpu: Worker? = none,
   cancellations: List<(Item, Ticket)> = [],
 }
 
@@ -21,8 +26,16 @@ fn Watcher.plan(self, queue: Queue) -> QueuePlan {
   @scenario.queues[@rig.queues.find(queue) else panic("an unknown queue")]
 }
 
+fn Watcher.position(self, item: Item) -> Size {
+  @rig.items.find(item) else panic("an unknown item")
+}
+
+fn Watcher.is_armed(self, item: Item) -> Bool { @alarms.any(alarm => alarm.item == item) }
+
+fn Watcher.is_owed(self, item: Item) -> Bool { @owed.any(((other, _)) => other == item) }
+
 fn Watcher.least_time(self, item: Item) -> Duration {
-  steps = @scenario.scripts[@rig.items.find(item) else panic("an unknown item")]
+  steps = @scenario.scripts[@position(item)]
   steps.sum(step => match step {
     :compute(span) | :sleep(span) => span.micros()
   }) * 1us
@@ -34,8 +47,7 @@ fn Watcher.see_start(edit self, run: Run) {
   plan = @plan(run.queue)
   expect plan.has_room(@in_progress.count(((other, _)) => other.queue == run.queue))
   if run.worker == :rescuer {
-    is_staying_on = @last_turn is some(:finished(last)) and last.worker == :rescuer
-    expect plan.is_urgent and (@memory == :exhausted or is_staying_on)
+    expect plan.is_urgent and (@memory == :exhausted or @last_on_cpu == :rescuer)
   }
 
   at = @owed.find((run.item, run.queue)) else panic("a run that nobody is owed")
@@ -44,15 +56,31 @@ fn Watcher.see_start(edit self, run: Run) {
   @in_progress.push((run, @rig.pool.now()))
 }
 
+fn Watcher.see_repeat(edit self, run: Run) {
+  Run { item, queue, .. } = run
+  interval = @scenario.intervals[@position(item)] else return
+  if @is_armed(item) or @is_owed(item) or @cancellations.any(((other, _)) => other == item) {
+    return
+  }
+
+  @alarms.push(Alarm { item, queue, time: @rig.pool.now() + interval })
+}
+
 fn Watcher.see(edit self, event: Event) {
   match event {
-    :expired(_, _) => panic("nothing was armed")
+    :expired(item, queue) => {
+      at = @alarms.find(Alarm { item, queue, time: @rig.pool.now() }) else panic("no such deadline")
+      @alarms.remove(at)
+      expect not @is_owed(item)
+      @owed.push((item, queue))
+    }
     :started(run) => @see_start(run)
     :slept(run) => @asleep.push(run)
     :resumed(run) => @asleep.retain(other => other != run)
     :finished(run) => {
       at = @in_progress.find_where(((other, _)) => other == run) else panic("it never started")
       expect @rig.pool.now() - @in_progress.remove(at).1 >= @least_time(run.item)
+      @see_repeat(run)
     }
     :worker_added(_) => {
       expect @memory == :available and @rig.pool.idle_worker_count() == 1
@@ -61,14 +89,16 @@ fn Watcher.see(edit self, event: Event) {
     :worker_retired(worker) => expect @in_progress.all(((run, _)) => run.worker != worker)
   }
 
-  if event is not :worker_retired(_) { @last_turn = event }
+  if event is not (:worker_retired(_) | :expired(_, _)) { @last_turn = event }
+  if event is :started(run) | :resumed(run) { @last_on_cpu = run.worker }
+  if event is not :expired(_, _) { expect @alarms.all(alarm => alarm.time > @rig.pool.now()) }
   @see_cancellations()
 }
 
 fn Watcher.see_cancellations(edit self) {
   for (item, ticket) in @cancellations {
     if @rig.pool.is_done(ticket) {
-      expect @owed.all(((other, _)) => other != item)
+      expect not @is_owed(item) and @rig.pool.deadline(item) is none
       expect @in_progress.all(((run, _)) => run.item != item)
     }
   }
@@ -76,27 +106,36 @@ fn Watcher.see_cancellations(edit self) {
   @cancellations.retain(((_, ticket)) => not @rig.pool.is_done(ticket))
 }
 
+fn Watcher.ask(edit self, request: Request, item: Item, queue: Queue) {
+  is_new = ask(edit @rig.pool, request, item, queue) catch _ { return }
+  expect is_new != (@is_owed(item) or (request is :arm(_) and @is_armed(item)))
+  if not is_new { return }
+
+  @alarms.retain(alarm => alarm.item != item)
+  match request {
+    :arm(delay) | :rearm(delay) if delay > 0s =>
+      @alarms.push(Alarm { item, queue, time: @rig.pool.now() + delay })
+    else => @owed.push((item, queue))
+  }
+}
+
 fn Watcher.obey(edit self, command: Command) {
   edit pool = @rig.pool
   match command {
-    :submit(item_at, queue_at) => {
-      (item, queue) = (@rig.items[item_at], @rig.queues[queue_at])
-      is_new = pool.submit(item, queue) catch _ { return }
-      expect is_new == @owed.all(((other, _)) => other != item)
-      if is_new { @owed.push((item, queue)) }
-    }
+    :ask(request, item, queue) => @ask(request, @rig.items[item], @rig.queues[queue])
     :flush(queue) => _ = pool.flush(@rig.queues[queue])
     :cancel(at) => {
       item = @rig.items[at]
       @cancellations.push((item, pool.cancel(item).ticket))
+      @alarms.retain(alarm => alarm.item != item)
       @owed.retain(((other, _)) => other != item)
       @see_cancellations()
     }
     :renew(at) => {
       item = @rig.items[at]
       is_busy =
-        @owed.any(((other, _)) => other == item) or @in_progress.any(((run, _)) => run.item == item)
-      expect @rig.renew(at, @scenario.scripts[at]) != is_busy
+        @is_armed(item) or @is_owed(item) or @in_progress.any(((run, _)) => run.item == item)
+      expect @rig.renew(at, @scenario) != is_busy
     }
     :set_memory(memory) => {
       pool.set_memory(memory)
@@ -107,16 +146,26 @@ fn Watcher.obey(edit self, command: Command) {
   }
 }
 
-fn Watcher.watch(edit self, until: Duration?) {
+fn Watcher.watch(edit self, until: Duration) {
   while @rig.pool.next_event(until) is some(event) { @see(event) }
 }
 
+// Watches until the events run out, which takes canceling each item that would repeat.
+fn Watcher.wind_down(edit self) {
+  while @rig.pool.next_event() is some(event) {
+    @see(event)
+    for at, item in copy @rig.items {
+      if @scenario.intervals[at] is not none and @is_armed(item) { @obey(:cancel(at)) }
+    }
+  }
+}
+
 test "no rule is broken, all the work gets done, and the pool shrinks to one worker" (seed: u64) {
-  scenario = Scenario.new(seed)
+  scenario = Scenario.new(seed, has_deadlines: each(false, true))
   var watcher = Watcher.new(scenario)
   for command in scenario.commands { watcher.obey(command) }
-  watcher.watch(until: none)
-  expect watcher.owed.is_empty() and watcher.in_progress.is_empty()
+  watcher.wind_down()
+  expect watcher.alarms.is_empty() and watcher.owed.is_empty() and watcher.in_progress.is_empty()
   expect watcher.cancellations.is_empty() and watcher.rig.pool.worker_count() == 1
 }
 
@@ -124,7 +173,14 @@ test "no rule is broken, all the work gets done, and the pool shrinks to one wor
 fn obey(edit rig: Rig, command: Command, ticket: Ticket? = none) -> Duration? {
   edit pool = rig.pool
   match command {
-    :submit(item, queue) => _ = pool.submit(rig.items[item], rig.queues[queue]) catch _ { false }
+    :ask(request, item, queue) => _ = ask(
+      edit pool,
+      request,
+      rig.items[item],
+      rig.queues[queue],
+    ) catch _ {
+      false
+    }
     :flush(queue) => _ = pool.flush(rig.queues[queue])
     :cancel(item) => _ = pool.cancel(rig.items[item])
     :renew(_) | :set_memory(_) => {}
@@ -141,7 +197,7 @@ fn obey(edit rig: Rig, command: Command, ticket: Ticket? = none) -> Duration? {
 }
 
 test "urgent work gets done with no memory and no worker to spare" (seed: u64) {
-  scenario = Scenario.new(seed)
+  scenario = Scenario.new(seed, has_deadlines: each(false, true))
   var rig = scenario.rig()
   rig.pool.submit(rig.pool.add_item([:sleep(1h)]), rig.pool.add_queue(:concurrent))
   rig.pool.advance(0s)
@@ -166,15 +222,24 @@ fn time_done(take rig: Rig, ticket: Ticket, commands: [Command]) -> Duration {
   rig.pool.now()
 }
 
+// When it becomes done if no more commands come, and the deadlines so far are called off.
+fn time_done_alone(take rig: Rig, ticket: Ticket) -> Duration {
+  for item in rig.items {
+    if rig.pool.deadline(item) is not none { _ = rig.pool.cancel(item) }
+  }
+
+  time_done(rig, ticket, [])
+}
+
 test "while there's memory, later submissions don't delay a flush at all" (seed: u64) {
-  scenario = Scenario.new(seed)
+  scenario = Scenario.new(seed, has_deadlines: each(false, true))
   var rig = scenario.rig()
   for at, command in scenario.commands {
     _ = obey(edit rig, command)
     if command is :flush(queue) {
       ticket = rig.pool.flush(rig.queues[queue])
       later = scenario.commands[at..].filter(other => other is not :cancel(_))
-      expect time_done(rig, ticket, later) == time_done(rig, ticket, [])
+      expect time_done(rig, ticket, later) == time_done_alone(rig, ticket)
     }
   }
 }
@@ -182,7 +247,7 @@ test "while there's memory, later submissions don't delay a flush at all" (seed:
 test "once memory is back, later submissions don't delay a flush if all work is urgent" (
   seed: u64,
 ) {
-  mixed = Scenario.new(seed)
+  mixed = Scenario.new(seed, has_deadlines: each(false, true))
   queues = mixed.queues.map(plan => QueuePlan { ..plan, is_urgent: true })
   scenario = Scenario { ..mixed, queues }
   var rig = scenario.rig()
@@ -194,7 +259,7 @@ test "once memory is back, later submissions don't delay a flush if all work is 
       recovered.pool.set_memory(:available)
       ticket = recovered.pool.flush(rig.queues[queue])
       later = scenario.commands[at..].filter(other => other is not :cancel(_))
-      expect time_done(recovered, ticket, later) == time_done(recovered, ticket, [])
+      expect time_done(recovered, ticket, later) == time_done_alone(recovered, ticket)
     }
   }
 }

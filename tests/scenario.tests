@@ -2,13 +2,14 @@
 
 import random { Rng }
 import workpools { Concurrency, Item, Memory, Pool, Queue, Step }
+import ./helpers { Request }
 
 pub data QueuePlan { concurrency: Concurrency, is_urgent: Bool }
 
 // Items and queues are named by position. `step` takes one event, if it comes within that many
 // microseconds, so the next command lands between the events of one moment.
 pub type Command =
-  | submit(Size, Size)
+  | ask(Request, Size, Size)
   | flush(Size)
   | cancel(Size)
   | renew(Size)
@@ -20,21 +21,26 @@ pub data Scenario {
   idle_timeout: Size,
   queues: List<QueuePlan>,
   scripts: List<List<Step>>,
+  intervals: List<Duration?>,
   commands: List<Command>,
 }
 
 // A pool that's set up for a scenario.
 pub data Rig { pool: Pool, items: List<Item>, queues: List<Queue> }
 
-pub fn Scenario.new(seed: u64) -> Scenario {
+pub fn Scenario.new(seed: u64, has_deadlines: Bool) -> Scenario {
   var rng = random.new(seed)
   queues = List.filled_by(1 + rng.below(3), _ => random_queue(edit rng))
   scripts = List.filled_by(1 + rng.below(10), _ => random_script(edit rng))
+  intervals = scripts.map(_ => if has_deadlines { random_interval(edit rng) } else { none })
 
   // Some pools are swamped, and others are mostly idle.
   pace = 2 + rng.below(12)
   commands = List.filled_by(210, _ => match rng.below(21) {
-    0..=8 => Command.submit(rng.below(scripts.size), rng.below(queues.size))
+    0..=8 => {
+      request = if has_deadlines { random_request(edit rng) } else { :submit }
+      Command.ask(request, rng.below(scripts.size), rng.below(queues.size))
+    }
     9 | 10 => :flush(rng.below(queues.size))
     11 => :cancel(rng.below(scripts.size))
     12 => :set_memory(if rng.below(2) == 0 { :available } else { :exhausted })
@@ -43,23 +49,23 @@ pub fn Scenario.new(seed: u64) -> Scenario {
     else => :advance(rng.below(pace))
   })
 
-  Scenario { idle_timeout: rng.below(12), queues, scripts, commands }
+  Scenario { idle_timeout: rng.below(12), queues, scripts, intervals, commands }
 }
 
 pub fn Scenario.rig(self) -> Rig {
   var pool = Pool.new(@idle_timeout * 1us)
-  items = @scripts.map(steps => pool.add_item(steps))
+  items = List.filled_by(@scripts.size, at => pool.add_item(@scripts[at], @intervals[at]))
   queues = @queues.map(plan => pool.add_queue(plan.concurrency, plan.is_urgent))
   Rig { pool, items, queues }
 }
 
-// Removes an item and adds one with the same steps, unless it's busy. It also adds a queue and an
+// Removes an item and adds one just like it, unless it's busy. It also adds a queue and an
 // item that get no work, so that the pool's tables grow while runs are in them.
-pub fn Rig.renew(edit self, at: Size, steps: [Step]) -> Bool {
+pub fn Rig.renew(edit self, at: Size, scenario: Scenario) -> Bool {
   _ = @pool.add_queue(:ordered)
   _ = @pool.add_item([])
   @pool.remove_item(@items[at]) catch _ { return false }
-  @items[at] = @pool.add_item(steps)
+  @items[at] = @pool.add_item(scenario.scripts[at], scenario.intervals[at])
   true
 }
 
@@ -86,4 +92,16 @@ fn random_script(edit rng: Rng) -> List<Step> {
   List.filled_by(rng.below(5), _ => {
     if rng.below(2) == 0 { Step.compute(rng.below(4) * 1us) } else { :sleep(rng.below(9) * 1us) }
   })
+}
+
+fn random_interval(edit rng: Rng) -> Duration? {
+  if rng.below(3) == 0 { (1 + rng.below(12)) * 1us } else { none }
+}
+
+fn random_request(edit rng: Rng) -> Request {
+  match rng.below(4) {
+    0 => :submit
+    1 => :arm(rng.below(10) * 1us)
+    else => :rearm(rng.below(10) * 1us)
+  }
 }
