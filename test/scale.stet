@@ -109,6 +109,42 @@ fn rescue_past_ordinary_work() {
   confirm(pool.now() == 1s, "the rescuer to run them one after another")
 }
 
+// Arms every item, moves each deadline in another order, and calls off half of them.
+fn debounced(name: Str, delays: [Duration]) {
+  var pool = Pool.new(), rng = random.new(3)
+  queue = pool.add_queue(:ordered)
+  items = List.filled_by(run_count, _ => pool.add_item([]))
+  var moves = List.filled_by(run_count, at => (items[at], delays[at]))
+  rng.shuffle(edit moves)
+  var expiries = List<(Item, Duration)>()
+  pool.set_memory(:exhausted)
+  timed(name, () => {
+    for at, item in items { pool.arm(item, queue, moves[at].1) }
+    for (item, delay) in moves { pool.rearm(item, queue, delay) }
+    for (item, _) in moves[..run_count / 2] { _ = pool.cancel(item) }
+    while pool.next_event() is some(event) {
+      if event is :expired(item, _) { expiries.push((item, pool.now())) }
+    }
+  })
+
+  confirm(
+    expiries == moves[run_count / 2..].sorted_by(((_, delay)) => delay),
+    "the other half to expire on time, and in the order they were last set",
+  )
+}
+
+fn polling() {
+  var pool = Pool.new()
+  queue = pool.add_queue(:concurrent)
+  items = List.filled_by(run_count, _ => pool.add_item([:compute(1us)], interval: 2s))
+  for item in items { pool.submit(item, queue) }
+  pool.advance(2s)
+  timed("all repeating", () => pool.advance(2s))
+  for at, item in items {
+    confirm(pool.deadline(item) == 4s + (at + 2) * 1us, "each to be armed for its third run")
+  }
+}
+
 fn main() {
   in_batches("computing, 100 at a time", :concurrent, 100, [:compute(1us)], 1s, 1)
   in_batches("computing, all at once", :concurrent, run_count, [:compute(1us)], 1s, 1)
@@ -118,4 +154,12 @@ fn main() {
   flush_after_each()
   cancel_at_random()
   rescue_past_ordinary_work()
+
+  var rng = random.new(4)
+  debounced(
+    "armed and re-armed, for random times",
+    List.filled_by(run_count, _ => (1 + rng.below(run_count)) * 1us),
+  )
+  debounced("armed and re-armed, for the same time", List.filled(run_count, 1s))
+  polling()
 }
