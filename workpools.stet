@@ -8,7 +8,7 @@ pub module
 
 part core/scheduler, core/terms, core/soundness, core/lemmas, core/progress
 
-import ./core/deadlines { Deadline, Deadlines }
+import ./core/deadlines { Deadline, Deadlines, drops_deadline, same_deadlines, sets_deadline }
 import ./core/generations { Generation, Generations }
 import ./core/lines { Line, Links, Member, first_is_lowest, same_places }
 import ./core/workers { Workers }
@@ -165,7 +165,10 @@ pub fn Pool.add_item(edit self, take steps: List<Step>, interval: Interval? = no
 
 // Frees an idle item. To make it idle, cancel it and wait. Using its handle afterward is a panic.
 pub fn Pool.remove_item(edit self, item: Item) fails StillBusy {
-  claim fails == ((old self).is_pending(item) or (old self).is_running(item))
+  claim fails
+    == ((old @scheduler).is_armed(item.index)
+      or (old self).is_pending(item)
+      or (old self).is_running(item))
   claim if fails {
     identical(self, old self)
   } else {
@@ -323,7 +326,13 @@ pub fn Pool.wait(edit self, ticket: Ticket) fails OutOfTime {
 
   while not @is_done(ticket) {
     invariant if (old self).has_issued(ticket) { @has_issued(ticket) }
-    decreases (work_left(@scheduler.items), @scheduler.handovers_left(), @worker_count())
+    decreases (
+      end_of_time - @scheduler.time,
+      @scheduler.expiries_left(),
+      work_left(@scheduler.items),
+      @scheduler.handovers_left(),
+      @worker_count(),
+    )
 
     spec before = self
     event = @next_event()
@@ -346,8 +355,13 @@ pub fn Pool.set_memory(edit self, memory: Memory) {
 // Events needn't run out while an item repeats, so give an `until` to a loop that takes them all.
 pub fn Pool.next_event(edit self, until: Duration? = none) -> Event? {
   claim terminates
-  claim if result is not none { makes_progress(old @scheduler, @scheduler) }
+  claim if result is not none { moves_on(old @scheduler, @scheduler) }
+  claim if result is some(event) and event is not :expired(_, _) {
+    makes_progress(old @scheduler, @scheduler)
+  }
+
   claim accounts_for(result, old @scheduler.items, @scheduler.items)
+  claim accounts_for_deadlines(result, old @scheduler, @scheduler)
   claim if result is some(:started(run)) { (old @scheduler).is_next(run) }
   claim only_ran(old @scheduler, @scheduler)
   claim @scheduler.records_finish(result, old @scheduler.items)
@@ -362,15 +376,16 @@ pub fn Pool.next_event(edit self, until: Duration? = none) -> Event? {
     if result is none { @scheduler.time == latest } else { @scheduler.time <= latest }
   }
 
-  // If the CPU is free and a run could use it, that's dealt with before any time passes.
+  // If the CPU is free and a run could use it, that's dealt with before any time passes. Only an
+  // expiry can come first.
   claim if not (old @scheduler).wastes_no_time() {
-    @scheduler.time == old @scheduler.time and (old @scheduler).takes_up_work(result)
+    @scheduler.time == old @scheduler.time
+      and (result is some(:expired(_, _)) or (old @scheduler).takes_up_work(result))
   }
 
   // So when there's no other worker to be had, urgent work that's next in line gets the rescuer.
   claim if (old @scheduler).needs_rescuer() {
-    result is some(:started(run))
-      and run.worker == :rescuer
+    (result is some(:expired(_, _)) or (result is some(:started(run)) and run.worker == :rescuer))
       and @scheduler.time == old @scheduler.time
   }
 
@@ -389,6 +404,8 @@ pub fn Pool.next_event(edit self, until: Duration? = none) -> Event? {
     invariant identical(@scheduler.queues, old @scheduler.queues)
     invariant identical(@scheduler.workers, old @scheduler.workers)
       and @scheduler.memory == old @scheduler.memory
+    invariant identical(@scheduler.deadlines, old @scheduler.deadlines)
+    invariant @scheduler.handovers_left() <= (old @scheduler).handovers_left()
     invariant @scheduler.cpu == old @scheduler.cpu
     invariant (old @scheduler).wastes_no_time() or identical(self, old self)
     decreases max((until?.micros() else end_of_time) - @scheduler.time, 0)
@@ -418,7 +435,13 @@ pub fn Pool.advance(edit self, span: Span) {
 
   until = @now() + span
   while @next_event(until) is not none {
-    decreases (work_left(@scheduler.items), @scheduler.handovers_left(), @worker_count())
+    decreases (
+      end_of_time - @scheduler.time,
+      @scheduler.expiries_left(),
+      work_left(@scheduler.items),
+      @scheduler.handovers_left(),
+      @worker_count(),
+    )
   }
 }
 

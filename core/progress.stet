@@ -1,4 +1,5 @@
-// Why a pool can't have events forever, unless more work is submitted. None of this is compiled.
+// Why a pool can't have events forever, unless more work is submitted. A repeating item adds work,
+// but only after time has passed, and the clock has an end. None of this is compiled.
 
 part of workpools
 
@@ -35,4 +36,16 @@ spec fn makes_progress(before: Scheduler, after: Scheduler) -> Bool {
 
 spec fn Scheduler.has_retirement_due(self) -> Bool {
   @workers.next_retirement() is some(due) and due <= @time
+}
+
+// How many items are still to expire at the present time.
+spec fn Scheduler.expiries_left(self) -> Int {
+  @deadlines.by_item.count(entry => entry is some(deadline) and deadline.time <= @time)
+}
+
+// Time passed, or else an item expired, or else there was progress of those other kinds.
+spec fn moves_on(before: Scheduler, after: Scheduler) -> Bool {
+  after.time > before.time
+    or after.expiries_left() < before.expiries_left()
+    or (after.expiries_left() == 0 and makes_progress(before, after))
 }

@@ -80,7 +80,18 @@ type Source = idle | new | rescuer
 
 // Submits the item with the first deadline, if that's due.
 fn Scheduler.expire(edit self) -> Event? {
+  proved require @is_sound()
   claim never allocates
+  claim @is_sound() and accounts_for(result, old @items, @items)
+  claim accounts_for_deadlines(result, old self, self)
+  claim keeps_queues(old @queues, @queues)
+  claim if result is some(:expired(item, _)) {
+    @submission_count == old @submission_count + 1
+      and @pending_number(item.index) == @submission_count
+      and @expiries_left() < (old self).expiries_left()
+  } else {
+    result is none and identical(self, old self) and @deadlines.are_all_after(@time)
+  }
 
   (index, deadline) = try @deadlines.first()
   if deadline.time > @time { return none }
@@ -105,7 +116,8 @@ fn Scheduler.act(edit self) -> Event? {
 
   claim keeps_queues(old @queues, @queues)
   claim @time == old @time and @memory == old @memory
-  claim @submission_count == old @submission_count
+  claim @submission_count == old @submission_count and result is not some(:expired(_, _))
+  claim accounts_for_deadlines(result, old self, self)
   claim @records_finish(result, old @items)
   claim @cpu == cpu_after(result, old @cpu)
   claim if result is some(:started(run)) { (old self).is_right_worker(run) }
@@ -134,7 +146,10 @@ fn Scheduler.act(edit self) -> Event? {
 fn Scheduler.pass_time(edit self, until: Duration?) -> Bool {
   proved require @is_sound() and @wastes_no_time()
   claim @is_sound() and is_lull(old @items, @items)
-  claim if result and (old self).is_quiet_until(old @time) and not (old self).has_retirement_due() {
+  claim if result
+      and (old self).is_quiet_until(old @time)
+      and not (old self).has_retirement_due()
+      and @deadlines.are_all_after(old @time) {
     old @time < @time <= (until?.micros() else end_of_time)
   }
 
@@ -166,6 +181,7 @@ fn Scheduler.take_steps(edit self, holder: Member) -> Event? {
   claim terminates
   claim @is_sound() and accounts_for(result, old @items, @items)
   claim work_left(@items) < work_left(old @items) or (result is none and identical(self, old self))
+  claim accounts_for_deadlines(result, old self, self) and result is not some(:expired(_, _))
   claim if result is none { @items.get(holder)?.running?.compute_left != 0 }
   claim keeps_queues(old @queues, @queues)
   claim @records_finish(result, old @items)
@@ -198,6 +214,7 @@ fn Scheduler.finish(edit self, index: Member) -> Run {
   claim @is_sound() and accounts_for(:finished(result), old @items, @items)
   claim work_left(@items) < work_left(old @items)
   claim keeps_queues(old @queues, @queues)
+  claim accounts_for_deadlines(:finished(result), old self, self)
   claim @records_finish(:finished(result), old @items) and result.item.index == index
 
   run = @run_of(index)
@@ -414,6 +431,7 @@ fn Scheduler.takes_request(self, item: Item, queue: Queue) -> Bool fails Refusal
 fn Scheduler.enqueue(edit self, index: Member, to: Queue) {
   proved require @is_sound() and @items.get(index) is some(state) and state.pending is none
   proved require not @items[index].is_canceling() and not @items[index].is_vacant
+  proved require not @is_armed(index)
   claim @is_sound()
 
   generation = @queues[to.index].generations.enter()

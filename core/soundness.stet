@@ -12,6 +12,7 @@ spec fn Scheduler.is_sound(self) -> Bool {
     and vacancies_agree(@items, @vacant)
     and parked_are_running(@items)
     and workers_agree(@items, @workers)
+    and deadlines_agree(@items, @deadlines, @time)
 }
 
 // A backlog is named by its queue's position.
@@ -174,6 +175,19 @@ spec fn workers_agree(items: [ItemState], workers: Workers) -> Bool {
       == workers.count - workers.idle_count()
     and items.sum(state => Int(state.running?.worker == :rescuer))
       == Int(not workers.is_rescuer_free)
+}
+
+// No deadline is overdue, and an armed item isn't pending, being canceled or removed.
+spec fn deadlines_agree(items: [ItemState], deadlines: Deadlines, time: Int) -> Bool {
+  opaque
+  deadlines.by_item.size == items.size and every at, state in items {
+    if deadlines.by_item[at] is some(deadline) {
+      deadline.time >= time
+        and state.pending is none
+        and not state.is_canceling()
+        and not state.is_vacant
+    }
+  }
 }
 
 // What the steps promise each other.

@@ -16,17 +16,21 @@ spec fn Scheduler.is_canceling(self, item: Item) -> Bool {
   @items.get(item.index) is some(state) and state.is_canceling()
 }
 
+spec fn Scheduler.is_armed(self, index: Int) -> Bool { @deadlines.of(index) is not none }
+
 spec fn Scheduler.refuses(self, item: Item, queue: Queue) -> Bool {
+  if @deadlines.of(item.index) is some(deadline) { return deadline.queue != queue.index }
   pending = @items.get(item.index)?.pending else return @is_canceling(item)
   pending.submission.queue != queue
 }
 
-// The same handles are good, and each has the same steps.
+// The same handles are good, and each has the same steps and interval.
 spec fn same_items(before: [ItemState], after: [ItemState]) -> Bool {
   after.size == before.size and every at, state in before {
     after[at].serial == state.serial
       and after[at].is_vacant == state.is_vacant
       and after[at].steps == state.steps
+      and after[at].interval == state.interval
   }
 }
 
@@ -48,9 +52,15 @@ spec fn same_pending(before: [ItemState], after: [ItemState], except: Member?) -
 }
 
 // An item starts only if it's pending and not running, which uses up its pending run. It's then
-// running until it finishes, and no other event changes whether an item is pending or running.
+// running until it finishes. An expiry adds a pending run, and no other event changes whether an
+// item is pending or running.
 spec fn accounts_for(event: Event?, before: [ItemState], after: [ItemState]) -> Bool {
   same_items(before, after) and match event {
+    some(:expired(item, queue)) => same_running(before, after, except: none)
+      and same_pending(before, after, except: item.index)
+      and item.index < before.size
+      and before[item.index].pending is none
+      and after[item.index].is_pending_on(queue.index)
     some(:started(run)) => {
       at = run.item.index
       same_running(before, after, except: at)
@@ -74,17 +84,35 @@ spec fn accounts_for(event: Event?, before: [ItemState], after: [ItemState]) -> 
   }
 }
 
-// However many events there were, no run was added: each was there before, or was pending.
+// The item is armed, or it repeats and has a run that will arm it.
+spec fn Scheduler.may_expire(self, index: Int) -> Bool {
+  @is_armed(index)
+    or (@items.get(index) is some(state)
+      and state.interval is not none
+      and not state.is_idle()
+      and not state.is_canceling())
+}
+
+// However many events there were, each run was there before or was pending, unless it's a later
+// submission of an item that could expire.
 spec fn only_ran(before: Scheduler, after: Scheduler) -> Bool {
-  after.submission_count == before.submission_count
+  count = before.submission_count
+  after.submission_count >= count
+    and (if every at in 0..before.items.size { not before.may_expire(at) } {
+      after.submission_count == count
+    })
     and same_items(before.items, after.items)
     and every at, was in before.items {
       now = after.items[at]
-      (now.pending is none or now.pending?.submission == was.pending?.submission)
+      (if after.may_expire(at) { before.may_expire(at) })
+        and (now.pending is none
+          or now.pending?.submission == was.pending?.submission
+          or (before.may_expire(at) and after.pending_number(at) > count))
         and (now.running is none
           or (now.running?.submission == was.running?.submission
             and now.is_canceling() == was.is_canceling())
-          or now.running?.submission == was.pending?.submission)
+          or now.running?.submission == was.pending?.submission
+          or (before.may_expire(at) and after.running_number(at) > count))
     }
 }
 
@@ -96,11 +124,14 @@ spec fn runs_nothing(before: Scheduler, after: Scheduler) -> Bool {
     and same_places(before.running_links, after.running_links, except: before.items.size)
 }
 
-// The item at `index` had no run and has none. Every other item is just as it was, and so are the
-// queues, the lines, the workers and the clock.
+// The item at `index` had no run or deadline, and has none. Every other item is just as it was, and
+// so are the queues, the lines, the workers and the clock.
 spec fn only_edits_idle_item(before: Scheduler, after: Scheduler, index: Int) -> Bool {
-  Scheduler { items, vacant, pending_links, running_links, .. } = after
-  identical(after, Scheduler { ..before, items, vacant, pending_links, running_links })
+  Scheduler { items, vacant, pending_links, running_links, deadlines, .. } = after
+  identical(after, Scheduler { ..before, items, vacant, pending_links, running_links, deadlines })
+    and same_deadlines(before.deadlines, deadlines, except: index)
+    and not before.is_armed(index)
+    and not after.is_armed(index)
     and same_places(before.pending_links, pending_links, except: index)
     and same_places(before.running_links, running_links, except: index)
     and items.size == max(before.items.size, index + 1)
@@ -110,6 +141,32 @@ spec fn only_edits_idle_item(before: Scheduler, after: Scheduler, index: Int) ->
     and every at, was in before.items {
       if at == index { was.is_idle() } else { identical(items[at], was) }
     }
+}
+
+// Deadlines.
+
+// The interval that an item is to be armed with if its run finishes now.
+spec fn Scheduler.next_interval(self, index: Int) -> Interval? {
+  state = try @items.get(index)
+  if @is_armed(index) or state.pending is not none or state.is_canceling() {
+    none
+  } else {
+    state.interval
+  }
+}
+
+// An expiry uses up its deadline, a repeating item's finish sets one, and no other event sets,
+// moves or drops any.
+spec fn accounts_for_deadlines(event: Event?, before: Scheduler, after: Scheduler) -> Bool {
+  if event is some(:expired(item, _)) {
+    drops_deadline(before.deadlines, after.deadlines, item.index)
+  } else if event is some(:finished(run))
+      and before.next_interval(run.item.index) is some(interval) {
+    time = after.time + interval.micros()
+    sets_deadline(before.deadlines, after.deadlines, run.item.index, time, run.queue.index)
+  } else {
+    identical(after.deadlines, before.deadlines)
+  }
 }
 
 // Order and limits.
