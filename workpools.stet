@@ -103,6 +103,20 @@ pub type Pool { scheduler: Scheduler }
   claim every pub method { @scheduler.time >= old @scheduler.time }
   claim every pub method { keeps_queues(old @scheduler.queues, @scheduler.queues) }
 
+  // An item is never both armed and pending, and the clock never passes a deadline.
+  claim every at, state in @scheduler.items {
+    if @scheduler.deadlines.of(at) is some(deadline) {
+      state.pending is none and deadline.time >= @scheduler.time
+    }
+  }
+
+  // An item that isn't armed, pending or running stays that way until its driver asks.
+  claim every pub method except [submit, arm, rearm] {
+    every at in 0..@scheduler.items.size {
+      if (old @scheduler).is_idle(at) { @scheduler.is_idle(at) }
+    }
+  }
+
 // A pool starts with one worker. Any but the last retires once it has been idle for `idle_timeout`.
 pub fn Pool.new(idle_timeout: Span = 5m) -> Pool {
   Pool { scheduler: Scheduler { workers: Workers.new(idle_timeout.micros()) } }
@@ -142,6 +156,7 @@ pub fn Pool.add_queue(edit self, concurrency: Concurrency, is_urgent: Bool = fal
 // with the interval as its delay, unless it's already armed, pending or being canceled.
 pub fn Pool.add_item(edit self, take steps: List<Step>, interval: Interval? = none) -> Item {
   claim @scheduler.has_item(result) and @scheduler.items[result.index].steps == steps
+  claim @scheduler.items[result.index].interval == interval
   claim only_edits_idle_item(old @scheduler, @scheduler, result.index)
 
   // It takes no other item's place, and revives no removed item's handle.
@@ -193,17 +208,7 @@ pub fn Pool.submit(edit self, item: Item, queue: Queue) -> ignorable Bool fails 
     @is_pending(item) and result == not (old self).is_pending(item)
   }
 
-  claim if succeeds and result {
-    @scheduler.items[item.index].pending is some(pending)
-      and pending.submission.is_in(queue.index, @scheduler.current(queue.index))
-  }
-
-  // Numbers give the order of submission.
-  claim if succeeds and result {
-    @scheduler.items[item.index].pending is some(pending)
-      and every state in old @scheduler.items { state.is_all_before(pending.submission.number) }
-  }
-
+  claim if succeeds and result { submits(old @scheduler, @scheduler, item.index, queue) }
   claim fails == (old @scheduler).refuses(item, queue)
   claim same_running(old @scheduler.items, @scheduler.items, except: none)
     and same_pending(old @scheduler.items, @scheduler.items, except: item.index)
@@ -218,6 +223,16 @@ pub fn Pool.submit(edit self, item: Item, queue: Queue) -> ignorable Bool fails 
 // no flush waits for it. Returns false, and changes nothing, if it was already armed or pending.
 pub fn Pool.arm(edit self, item: Item, queue: Queue, delay: Span) -> ignorable Bool fails Refusal {
   claim never allocates
+  claim fails == (old @scheduler).refuses(item, queue)
+  claim if succeeds {
+    result == not ((old self).is_pending(item) or (old @scheduler).is_armed(item.index))
+  }
+
+  claim if succeeds and result {
+    arms(old @scheduler, @scheduler, item.index, queue, delay)
+  } else {
+    identical(self, old self)
+  }
 
   if @scheduler.deadline(item)?.queue == queue.index { return false }
   @rearm(item, queue, delay)
@@ -227,6 +242,13 @@ pub fn Pool.arm(edit self, item: Item, queue: Queue, delay: Span) -> ignorable B
 pub fn Pool.rearm(edit self, item: Item, queue: Queue, delay: Span) -> ignorable Bool
     fails Refusal {
   claim never allocates
+  claim fails == (old @scheduler).refuses(item, queue)
+  claim if succeeds { result == not (old self).is_pending(item) }
+  claim if succeeds and result {
+    arms(old @scheduler, @scheduler, item.index, queue, delay)
+  } else {
+    identical(self, old self)
+  }
 
   if delay == 0s { return @submit(item, queue) }
   if not @scheduler.takes_request(item, queue) { return false }
@@ -237,6 +259,7 @@ pub fn Pool.rearm(edit self, item: Item, queue: Queue, delay: Span) -> ignorable
 // Returns a ticket that's done once every run submitted to the queue so far has finished.
 pub fn Pool.flush(edit self, queue: Queue) -> Ticket {
   claim identical(@scheduler.items, old @scheduler.items)
+  claim identical(@scheduler.deadlines, old @scheduler.deadlines)
   claim @has_issued(result)
   claim result.goal is :drained(flushed, boundary)
     and flushed == queue
@@ -257,6 +280,8 @@ pub fn Pool.flush(edit self, queue: Queue) -> Ticket {
 pub fn Pool.cancel(edit self, item: Item) -> Cancellation {
   claim never allocates
   claim not @is_pending(item) and result.was_pending == (old self).is_pending(item)
+  claim result.was_armed == (old @scheduler).is_armed(item.index)
+  claim drops_deadline(old @scheduler.deadlines, @scheduler.deadlines, item.index)
   claim @is_done(result.ticket) == not @is_running(item)
   claim @scheduler.is_canceling(item) == @is_running(item)
   claim @has_issued(result.ticket)
@@ -304,6 +329,7 @@ pub fn Pool.is_done(self, ticket: Ticket) -> Bool {
 pub fn Pool.wait(edit self, ticket: Ticket) fails OutOfTime {
   claim terminates
   claim only_ran(old @scheduler, @scheduler)
+  claim keeps_future_deadlines(old @scheduler, @scheduler)
   claim if succeeds { @is_done(ticket) }
   claim if (old self).has_issued(ticket) and fails { not @is_done(ticket) }
 
@@ -364,11 +390,24 @@ pub fn Pool.next_event(edit self, until: Duration? = none) -> Event? {
   claim accounts_for_deadlines(result, old @scheduler, @scheduler)
   claim if result is some(:started(run)) { (old @scheduler).is_next(run) }
   claim only_ran(old @scheduler, @scheduler)
+  claim keeps_future_deadlines(old @scheduler, @scheduler)
   claim @scheduler.records_finish(result, old @scheduler.items)
   claim grows_only_if_needed(result, old @scheduler, @scheduler)
   claim @scheduler.cpu == cpu_after(result, old @scheduler.cpu)
   claim if result is some(:started(run)) { (old @scheduler).is_right_worker(run) }
   claim @scheduler.passes_over_none_awake(result)
+
+  // A deadline submits its item at exactly its time, and before anything else happens then.
+  claim if result is some(:expired(item, queue)) {
+    (old @scheduler).expires_next(item, queue, @scheduler.time)
+      and submits(old @scheduler, @scheduler, item.index, queue)
+  } else {
+    @scheduler.deadlines.are_all_after(@scheduler.time)
+  }
+
+  claim if result is none {
+    @scheduler.deadlines.are_all_after(until?.micros() else end_of_time)
+  }
 
   // The clock stops at `until` if nothing happens, and never passes it.
   claim if until is some(limit) {
@@ -428,10 +467,12 @@ pub fn Pool.next_event(edit self, until: Duration? = none) -> Event? {
 pub fn Pool.advance(edit self, span: Span) {
   claim terminates
   claim only_ran(old @scheduler, @scheduler)
+  claim keeps_future_deadlines(old @scheduler, @scheduler)
   claim @now() == (old self).now() + span
 
   // Nothing that's due by then is left undone.
   claim @scheduler.wastes_no_time() and @scheduler.is_quiet_until(@scheduler.time)
+  claim @scheduler.deadlines.are_all_after(@scheduler.time)
 
   until = @now() + span
   while @next_event(until) is not none {
@@ -450,7 +491,15 @@ pub fn Pool.now(self) -> Duration { @scheduler.time * 1us }
 
 // When an item will expire, or none if it isn't armed. A deadline past the clock's end never
 // expires, and reads as the clock's end, since that's the longest Duration.
-pub fn Pool.deadline(self, item: Item) -> Duration? { (try @scheduler.deadline(item)).time * 1us }
+pub fn Pool.deadline(self, item: Item) -> Duration? {
+  claim if @scheduler.deadlines.of(item.index) is some(deadline) {
+    result is some(time) and time.micros() == min(deadline.time, end_of_time)
+  } else {
+    result is none
+  }
+
+  (try @scheduler.deadline(item)).time * 1us
+}
 
 // Whether an item has a run that's yet to start.
 pub fn Pool.is_pending(self, item: Item) -> Bool { @scheduler.state(item).pending is not none }

@@ -85,8 +85,10 @@ fn Scheduler.expire(edit self) -> Event? {
   claim @is_sound() and accounts_for(result, old @items, @items)
   claim accounts_for_deadlines(result, old self, self)
   claim keeps_queues(old @queues, @queues)
-  claim if result is some(:expired(item, _)) {
-    @submission_count == old @submission_count + 1
+  claim if result is some(:expired(item, queue)) {
+    (old self).expires_next(item, queue, @time)
+      and submits(old self, self, item.index, queue)
+      and @submission_count == old @submission_count + 1
       and @pending_number(item.index) == @submission_count
       and @expiries_left() < (old self).expiries_left()
   } else {

@@ -145,6 +145,51 @@ spec fn only_edits_idle_item(before: Scheduler, after: Scheduler, index: Int) ->
 
 // Deadlines.
 
+spec fn Scheduler.is_idle(self, index: Int) -> Bool {
+  @items.get(index) is some(state) and state.is_idle() and not @is_armed(index)
+}
+
+// The item has no deadline, and a new run that comes after all others, in order and in flushes.
+// Every other run and deadline is as it was.
+spec fn submits(before: Scheduler, after: Scheduler, index: Member, queue: Queue) -> Bool {
+  drops_deadline(before.deadlines, after.deadlines, index)
+    and same_running(before.items, after.items, except: none)
+    and same_pending(before.items, after.items, except: index)
+    and after.items.get(index)?.pending is some(pending)
+    and pending.submission.is_in(queue.index, after.current(queue.index))
+    and every state in before.items { state.is_all_before(pending.submission.number) }
+}
+
+// The item's deadline is now plus the delay, and nothing else has changed. With no delay, it was
+// submitted instead.
+spec fn arms(
+  before: Scheduler,
+  after: Scheduler,
+  index: Member,
+  queue: Queue,
+  delay: Duration,
+) -> Bool {
+  if delay == 0s { return submits(before, after, index, queue) }
+  time = before.time + delay.micros()
+  sets_deadline(before.deadlines, after.deadlines, index, time, queue.index)
+    and identical(after, Scheduler { ..before, deadlines: after.deadlines })
+}
+
+// The item is armed for exactly this queue and time, and no other deadline comes before its own.
+spec fn Scheduler.expires_next(self, item: Item, queue: Queue, time: Int) -> Bool {
+  @has_item(item)
+    and @deadlines.of(item.index) is some(deadline)
+    and deadline.queue == queue.index
+    and deadline.time == time
+    and @deadlines.is_first(deadline)
+}
+
+spec fn keeps_future_deadlines(before: Scheduler, after: Scheduler) -> Bool {
+  every at, entry in before.deadlines.by_item {
+    if entry is some(deadline) and deadline.time > after.time { after.deadlines.of(at) == deadline }
+  }
+}
+
 // The interval that an item is to be armed with if its run finishes now.
 spec fn Scheduler.next_interval(self, index: Int) -> Interval? {
   state = try @items.get(index)
@@ -294,7 +339,7 @@ spec fn keeps_tickets(before: Pool, after: Pool) -> Bool {
         and if before.is_done(ticket) {
           after.is_done(ticket)
         } else if after.is_done(ticket) and ticket.goal is :stopped(index, _) {
-          after.scheduler.items.get(index) is some(state) and state.is_idle()
+          after.scheduler.is_idle(index)
         } else {
           true
         }
