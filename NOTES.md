@@ -1,7 +1,7 @@
 # Notes
 
 ## Open questions about the spec
-- **Should `wait` give up early on a ticket that can never be done, while an item repeats?** It doesn't. It fails with `OutOfTime` only once the events have run out, and a repeating item can keep them coming until the clock ends, which is forever in practice. It takes a run that computes or sleeps past the clock's end.
+- **Should `wait` give up early on a ticket that can never be done, while an item repeats?** It doesn't. It fails with `OutOfTime` only once the events have run out, and a repeating item can keep them coming until the clock ends, which is forever in practice. This only comes up if a run computes or sleeps past the clock's end.
 
 ## Rules that must always hold
 1. An item never runs alongside itself.

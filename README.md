@@ -1,5 +1,5 @@
 # workpools
-A kernel work queue, with simulated workers, one simulated CPU and a simulated clock. Drivers submit items, made of steps of computing and sleeping, to ordered or concurrent queues. The queues share a pool that adds a worker only when the running one blocks, and retires those that stay idle. If memory runs out, a reserved worker serves the urgent queues.
+A kernel work queue, with simulated workers, one simulated CPU and a simulated clock. Drivers submit items, made of steps of computing and sleeping, to ordered or concurrent queues. The queues share a pool that adds a worker only when the running one blocks, and retires those that stay idle. If memory runs out, a reserved worker serves the urgent queues. An item can also be armed to be submitted after a delay, and can repeat.
 
 Add it to a project with `stet add DIR kernel/workpools`, where DIR is this folder. Your first `stet prove` after that takes about half a minute longer, since it checks that the scheduler uses its heaps correctly.
 
@@ -23,35 +23,61 @@ fn main() {
 
 demo/main.stet prints a longer story, with a rescue and a cancellation. Run it with `stet run demo/main.stet`.
 
+## Delayed and repeating work
+```stet
+pool.arm(timeout, queue, 30ms)  // A timeout...
+_ = pool.cancel(timeout)  // ...that's called off.
+
+pool.rearm(read_key, queue, 10ms)  // Debouncing: each call moves the deadline.
+
+poll = pool.add_item([:compute(1ms)], interval: 10ms)
+pool.submit(poll, queue)  // Polling: it's armed again as each run finishes.
+pool.advance(1s)
+pool.wait(pool.cancel(poll).ticket)
+```
+
+**Events needn't run out while an item repeats.** So give an `until` to a loop over `next_event`, or cancel the item first. `wait` still returns as soon as its ticket is done. But if the ticket never can be, because a run outlasts the clock, `wait` goes through the repeats until the clock ends, which can be forever in practice.
+
 ## The calls
 | Call | What it does |
 |-|-|
 | `Pool.new(idle_timeout: 5m)` | Makes a pool with one worker. Any worker but the last retires after idling that long. |
 | `add_queue(concurrency, is_urgent: false)` | Adds a queue that's `:ordered` (one run at a time), `:concurrent` or `:up_to(n)`. |
-| `add_item(steps)` | Adds an item, which takes its `:compute(span)` and `:sleep(span)` steps each time it runs. |
-| `submit(item, queue)` | Asks for a run, and returns false if one was already pending. A running item gets another run afterward. It fails if the item is pending on another queue, or is being canceled. |
+| `add_item(steps, interval: none)` | Adds an item, which takes its `:compute(span)` and `:sleep(span)` steps each time it runs. An interval starts nothing. But as each run finishes, the item is armed for that run's queue with that delay, unless it's already armed, pending or being canceled. |
+| `submit(item, queue)` | Asks for a run, and returns false if one was already pending. A running item gets another run afterward, and an armed one loses its deadline. It fails if the item is pending on or armed for another queue, or is being canceled. |
+| `arm(item, queue, delay)` | Has the item submitted after the delay, or at once if that's zero. Until then it isn't pending, and no flush waits for it. Returns false, and changes nothing, if it was already armed or pending. It fails as `submit` does. |
+| `rearm(item, queue, delay)` | The same, but an item that's already armed gets a fresh deadline, earlier or later, and the answer is true. |
+| `deadline(item)` | Returns when the item will expire, or none if it isn't armed. A deadline past the clock's end never expires, and reads as the clock's end. |
 | `flush(queue)` | Returns a ticket that's done once the queue's runs so far have finished or been canceled. |
-| `cancel(item)` | Drops the item's pending run. A run that has started is left to finish, and the item can't be submitted until it has. Returns `was_pending`, and a `ticket` that's done when the item is idle. |
-| `remove_item(item)` | Frees an item. It fails if the item is pending or running. |
+| `cancel(item)` | Drops the item's deadline or pending run, and stops it repeating until it's next submitted or armed. A run that has started is left to finish, and the item can't be submitted or armed until it has. Returns `was_pending`, `was_armed`, and a `ticket` that's done when the item is idle. |
+| `remove_item(item)` | Frees an item. It fails if the item is armed, pending or running. |
 | `is_done(ticket)`, `wait(ticket)` | Tests a ticket, or runs until it's done. |
 | `advance(span)` | Lets time pass. |
-| `next_event(until)` | Runs until a run starts, sleeps, resumes or finishes, or a worker is added or retires, and returns that event. You can make any call between events. |
+| `next_event(until)` | Runs until an item expires, a run starts, sleeps, resumes or finishes, or a worker is added or retires, and returns that event. You can make any call between events. |
 | `set_memory(memory)` | Says whether memory is `:available` or `:exhausted`. While it's exhausted, no worker can be added. |
 | `now()`, `is_pending(item)`, `is_running(item)`, `worker_count()`, `idle_worker_count()` | Read the pool's state. |
 
-Nothing runs except in `wait`, `advance` and `next_event`, and the same calls always give the same events. The CPU goes to the earliest submission that can use it, so a worker that wakes takes it from a later one. Later work can delay a flush only after a cancellation or a shortage of memory. NOTES.md lists those cases, and the finer rules.
+Nothing runs except in `wait`, `advance` and `next_event`, and the same calls always give the same events. Expiries come before the other events of their instant, in the order their deadlines were last set. The CPU goes to the earliest submission that can use it, so a worker that wakes takes it from a later one. Later work can delay a flush only after a cancellation or a shortage of memory. NOTES.md lists those cases, and the finer rules.
 
-`submit`, `flush` and `is_done` take constant time (amortized for `flush`). A cancellation or an event takes logarithmic time at worst, amortized. In test/scale.stet, submitting and running an item takes about 50 to 100 ns, or about 2 µs with a million workers asleep for random times.
+`submit`, `flush` and `is_done` take constant time (amortized for `flush`), unless `submit` drops a deadline. Setting or dropping a deadline, a cancellation or an event takes logarithmic time at worst, amortized. In test/scale.stet, submitting and running an item takes about 50 to 100 ns, or about 2 µs with a million workers asleep for random times. With a million armed, arming, re-arming and then canceling or running one takes about 1 µs.
 
 ## What's proved
 The claims are in workpools.stet, and the terms that they use are in core/terms.stet.
 
 **Items**
 - An item never runs alongside itself. It starts only if it's pending and not running, and starting uses up its pending run. No other event takes a pending run away.
-- Submitting a pending item changes nothing. Any other submission makes the item pending, unless it's being canceled.
-- `add_item`, `remove_item`, `add_queue` and `set_memory` leave every run as it was. `remove_item` fails exactly when the item is pending or running, and then changes nothing.
+- Submitting a pending item changes nothing. Any other submission makes the item pending, unless it's being canceled or is armed for another queue.
+- `add_item`, `remove_item`, `add_queue` and `set_memory` leave every run and deadline as it was. `remove_item` fails exactly when the item is armed, pending or running, and then changes nothing.
 - Only `next_event`, `wait` and `advance` move the clock, the CPU or the workers, and only `set_memory` changes whether there's memory.
-- `submit` and `cancel` never allocate. The compiler checks this.
+- `submit`, `arm`, `rearm`, `cancel` and an expiry never allocate. The compiler checks this.
+
+**Deadlines**
+- An item has one deadline at most, and is never both armed and pending.
+- `arm` and `rearm` return true, return false or fail just as the table says. If they don't return true, nothing changes. If they do, the deadline is now plus the delay and nothing else changes, or with a delay of zero, the item is submitted.
+- The clock never passes a deadline, whether or not there's memory, and nothing but an expiry happens while one is due.
+- An item expires only at exactly its present deadline. That uses the deadline up, and submits the item to its queue, after all earlier submissions. Equal deadlines expire in the order they were last set.
+- A repeating item is armed as its run finishes, just as the table says. No other event sets, moves or drops a deadline, and no call on one item touches another's.
+- An item that isn't armed, pending or running stays that way until it's submitted or armed.
 
 **Order and limits**
 - When an ordered queue starts a run, nothing else is running on it, and all else that's pending there was submitted later.
@@ -60,16 +86,17 @@ The claims are in workpools.stet, and the terms that they use are in core/terms.
 
 **Flushes and cancellations**
 - A flush's ticket is done exactly when none of the runs submitted to its queue before it is still pending or running. This is proved in parts: each run keeps its generation, the generations' counts stay right, and a flush's boundary falls between the earlier runs and the later ones.
-- `cancel` drops the item's pending run, and no other. Its ticket is done at once if the item isn't running. Otherwise `submit` refuses the item until its run finishes, and after the call in which the ticket becomes done, the item is neither pending nor running.
+- `cancel` drops the item's deadline or pending run, and no other, and says which it had. Its ticket is done at once if the item isn't running. Otherwise `submit`, `arm` and `rearm` refuse the item until its run finishes, and after the call in which the ticket becomes done, the item isn't armed, pending or running.
 - A ticket that's done stays done, even if its item is submitted again or removed.
 - `wait` changes nothing if its ticket is done already. Otherwise it returns as the last run that it waits for finishes, with no later event and no more time passed.
 
 **Progress**
-- The clock never goes back. `advance` moves it by exactly its span, up to the clock's end, and leaves no run's work overdue. `next_event` never takes it past `until`, and stops it there if nothing happens.
-- No run is left out. If the CPU is free and a run could use it, `next_event` lets no time pass. It gives the CPU to the earliest run that has a worker or can get one, or else adds a worker.
+- The clock never goes back. `advance` moves it by exactly its span, up to the clock's end, and leaves no run's work or deadline overdue. `next_event` never takes it past `until`, and stops it there if nothing happens.
+- No run is left out. If the CPU is free and a run could use it, `next_event` lets no time pass. After any expiries, it gives the CPU to the earliest run that has a worker or can get one, or else adds a worker.
 - A run never gets the CPU while an earlier one is awake.
-- `next_event`, `wait` and `advance` always come to an end, since the events run out unless more is submitted. If they've run out and nothing is running, nothing is pending. `wait` fails only if a run in progress is due to compute or sleep past the end of the clock.
-- The rescuer starts a run at once if memory is exhausted, every other worker is asleep, it's free itself, and an urgent run has its turn and isn't waiting for its item's previous run. It takes only urgent runs, one at a time, and only when no worker is idle or can be added.
+- `next_event`, `wait` and `advance` always come to an end, since the events run out unless more is submitted or armed. While an item repeats, that may be only because the clock ends. If they've run out and nothing is running, nothing is pending. `wait` fails only if a run in progress is due to compute or sleep past the end of the clock.
+- The rescuer starts a run at once, after any expiries, if memory is exhausted, every other worker is asleep, it's free itself, and an urgent run has its turn and isn't waiting for its item's previous run. It takes only urgent runs, one at a time, and only when no worker is idle or can be added.
+- The rescuer starts a run only while memory is exhausted, or when it was itself the last to have the CPU, which is when the last event about a run was its finish.
 - A worker is added only if memory is available, no worker is idle and none has the CPU. While a run is awake, the last one to have the CPU must also have blocked.
 
 **Where the proofs stop.** They don't rule out a panic, and say nothing about a call that panics. They cover only the tickets that this pool gave out. They also take as given how long each run has left to compute or sleep, since that's only tested. The rules about events are proved of `next_event`. `wait` and `advance` call it in a loop, and it's only tested that they do nothing else, such as drop a run.
@@ -77,11 +104,12 @@ The claims are in workpools.stet, and the terms that they use are in core/terms.
 ## What's only tested
 - That a run takes each of its steps, and when each thing happens.
 - That a worker that wakes takes the CPU from a later submission, and that later submissions don't delay a flush at all, if memory has never run out and nothing is canceled after the flush. If every queue is urgent, memory need only be back by the time of the flush.
-- Which idle worker gets a run, and that idle workers retire.
+- Which reason a refusal gives.
+- Which idle worker gets a run, that all of a run's events name that worker, and that idle workers retire.
 - That correct use never panics.
 - How long the calls take.
 
 Random workloads are compared, event for event, with a plain version in tests/model.tests, and tests/rules.tests watches them for each broken rule.
 
 ## What's checked at run time
-A negative span, a limit below 1 or a removed item's handle is a panic. So is an item past the 4,294,967,295th at once. Indexes and sums are checked wherever the compiler can't prove them safe. Nothing ties a handle or a ticket to its pool, so use each only with the pool that it came from. Another pool may silently act on the wrong item.
+A negative span or delay, an interval that isn't positive, a limit below 1 or a removed item's handle is a panic. So is an item past the 4,294,967,295th at once. Indexes and sums are checked wherever the compiler can't prove them safe. Nothing ties a handle or a ticket to its pool, so use each only with the pool that it came from. Another pool may silently act on the wrong item.

@@ -488,7 +488,8 @@ spec fn grows_only_if_needed(event: Event?, before: Scheduler, after: Scheduler)
   }
 }
 
-// A run gets the rescuer just when no worker is idle, and then it's urgent and the pool can't grow.
+// A run gets the rescuer just when no worker is idle, and then it's urgent, the rescuer may serve
+// and the pool can't grow.
 spec fn Scheduler.is_right_worker(self, run: Run) -> Bool {
   if @workers.idle_count() > 0 {
     run.worker != :rescuer
