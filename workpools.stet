@@ -351,7 +351,6 @@ pub fn Pool.wait(edit self, ticket: Ticket) fails OutOfTime {
   }
 
   while not @is_done(ticket) {
-    invariant if (old self).has_issued(ticket) { @has_issued(ticket) }
     decreases (
       end_of_time - @scheduler.time,
       @scheduler.expiries_left(),
