@@ -1,7 +1,7 @@
 # workpools
 A kernel work queue, with simulated workers, one simulated CPU and a simulated clock. Drivers submit items, made of steps of computing and sleeping, to ordered or concurrent queues. The queues share a pool that adds a worker only when the running one blocks, and retires those that stay idle. If memory runs out, a reserved worker serves the urgent queues. An item can also be armed to be submitted after a delay, and can repeat.
 
-Add it to a project with `stet add DIR kernel/workpools`, where DIR is this folder. Your first `stet prove` after that takes about half a minute longer, since it checks that the scheduler uses its heaps correctly.
+Add it to a project with `stet add DIR kernel/workpools`, where DIR is this folder. Your first `stet prove` after that takes up to a minute longer, since it checks that the scheduler uses its heaps correctly.
 
 ```stet
 import kernel/workpools { Pool }
@@ -96,7 +96,7 @@ The claims are in workpools.stet, and the terms that they use are in core/terms.
 - A run never gets the CPU while an earlier one is awake.
 - `next_event`, `wait` and `advance` always come to an end, since the events run out unless more is submitted or armed. While an item repeats, that may be only because the clock ends. If they've run out and nothing is running, nothing is pending. `wait` fails only if a run in progress is due to compute or sleep past the end of the clock.
 - The rescuer starts a run at once, after any expiries, if memory is exhausted, every other worker is asleep, it's free itself, and an urgent run has its turn and isn't waiting for its item's previous run. It takes only urgent runs, one at a time, and only when no worker is idle or can be added.
-- The rescuer starts a run only while memory is exhausted, or when it was itself the last to have the CPU, which is when the last event about a run was its finish.
+- The rescuer starts a run only while memory is exhausted, or when it was itself the last to have the CPU. That means that no run has started or resumed since the rescuer finished one.
 - A worker is added only if memory is available, no worker is idle and none has the CPU. While a run is awake, the last one to have the CPU must also have blocked.
 
 **Where the proofs stop.** They don't rule out a panic, and say nothing about a call that panics. They cover only the tickets that this pool gave out. They also take as given how long each run has left to compute or sleep, since that's only tested. The rules about events are proved of `next_event`. `wait` and `advance` call it in a loop, and it's only tested that they do nothing else, such as drop a run.
