@@ -256,7 +256,25 @@ pub fn Pool.rearm(edit self, item: Item, queue: Queue, delay: Span) -> ignorable
   true
 }
 
-// Returns a ticket that's done once every run submitted to the queue so far has finished.
+// Moves an item's pending run to the back of another queue, as if it had been submitted there just
+// now. A run in progress stays where it is. Returns false, and changes nothing, if the item isn't
+// pending, is pending there already, or has a flush waiting for its pending run.
+pub fn Pool.move(edit self, item: Item, queue: Queue) -> Bool {
+  claim never allocates
+
+  pending = @scheduler.state(item).pending else return false
+  Submission { queue: from, generation, .. } = pending.submission
+  if from == queue { return false }
+
+  // A flush may not let the run go, nor follow it to where it would wait for later work.
+  if @scheduler.queues[from.index].generations.is_closed(generation) { return false }
+  @scheduler.withdraw(item.index)
+  @scheduler.enqueue(item.index, queue)
+  true
+}
+
+// Returns a ticket that's done once every run submitted to the queue so far has finished. Those
+// that are pending can't be moved from then on.
 pub fn Pool.flush(edit self, queue: Queue) -> Ticket {
   claim identical(@scheduler.items, old @scheduler.items)
   claim identical(@scheduler.deadlines, old @scheduler.deadlines)

@@ -29,7 +29,7 @@ pub fn Generations.enter(edit self) -> Generation {
   @oldest + @closed.size
 }
 
-// Counts off a run that has finished or was canceled.
+// Counts off a run that has finished, or was canceled or moved.
 pub fn Generations.leave(edit self, generation: Generation) {
   claim never allocates
   claim @current() == (old self).current()
@@ -60,6 +60,11 @@ pub fn Generations.close(edit self) -> Generation {
 
   if @open > 0 { @closed.push_back(replace(edit @open, 0)) }
   @oldest + @closed.size
+}
+
+// Whether a flush has closed a generation, and so waits for any run that's still in it.
+pub fn Generations.is_closed(self, generation: Generation) -> Bool {
+  generation < @oldest + @closed.size
 }
 
 // Whether no run is left below a boundary that `close` returned.

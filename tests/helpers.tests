@@ -28,7 +28,7 @@ pub fn outline(edit pool: Pool, items: [Item], until: Duration = 1s) -> List<Tex
     .filter(line => ["expires", "starts", "finishes"].any(verb => line.contains(verb)))
 }
 
-fn describe(event: Event, items: [Item]) -> Text {
+pub fn describe(event: Event, items: [Item]) -> Text {
   match event {
     :expired(item, _) => "{name(item, items)} expires"
     :started(run) => match run.worker {
