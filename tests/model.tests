@@ -16,6 +16,7 @@ type Job {
   compute_left: Int = 0,
   wakes_at: Int = 0,
   is_canceled: Bool = false,
+  is_flushed: Bool = false,
 }
 
 type Alarm { item: Size, queue: Size, time: Int }
@@ -66,6 +67,14 @@ fn Model.ask(edit self, request: Request, item: Size, queue: Size, rig: Rig) -> 
   }
 
   :accepted
+}
+
+fn Model.move(edit self, item: Size, queue: Size) -> Bool {
+  at = @job_of(item, :pending) else return false
+  if @jobs[at].queue == queue or @jobs[at].is_flushed { return false }
+  @jobs[at].phase = :over
+  @jobs.push(Job { item, queue })
+  true
 }
 
 fn Model.unfinished(self, matches: fn(Job) -> Bool) -> List<Size> {
@@ -239,14 +248,19 @@ fn Pair.compare(self) {
 }
 
 test "a pool agrees with the plain version, event for event" (seed: u64) {
-  scenario = Scenario.new(seed, has_deadlines: each(false, true))
+  scenario = Scenario.new(seed, has_deadlines: each(false, true), has_moves: each(false, true))
   var pair = Pair { rig: scenario.rig(), model: Model { scenario } }
   for command in scenario.commands {
     match command {
       :ask(request, item, queue) =>
         expect pair.ask(request, item, queue) == pair.model.ask(request, item, queue, pair.rig)
+      :move(item, queue) => {
+        has_moved = pair.rig.pool.move(pair.rig.items[item], pair.rig.queues[queue])
+        expect has_moved == pair.model.move(item, queue)
+      }
       :flush(queue) => {
         jobs = pair.model.unfinished(job => job.queue == queue)
+        for at in jobs { pair.model.jobs[at].is_flushed = true }
         pair.tickets.push((pair.rig.pool.flush(pair.rig.queues[queue]), jobs))
         pair.try_wait()
       }

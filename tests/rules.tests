@@ -7,6 +7,9 @@ import ./scenario { Command, QueuePlan, Rig, Scenario }
 
 type Alarm { item: Item, queue: Queue, time: Duration }
 
+// `owed` and `in_progress` are the items whose runs it's still waiting for, wherever those go.
+type Flush { ticket: Ticket, owed: List<Item>, in_progress: List<Item> }
+
 type Watcher {
   scenario: Scenario,
   rig: Rig,
@@ -18,6 +21,7 @@ type Watcher {
   last_turn: Event? = none,
   last_on_cpu: Worker? = none,
   cancellations: List<(Item, Ticket)> = [],
+  flushes: List<Flush> = [],
 }
 
 fn Watcher.new(scenario: Scenario) -> Watcher { Watcher { scenario, rig: scenario.rig() } }
@@ -54,6 +58,9 @@ fn Watcher.see_start(edit self, run: Run) {
   if plan.concurrency == :ordered { expect @owed[..at].all(((_, queue)) => queue != run.queue) }
   @owed.remove(at)
   @in_progress.push((run, @rig.pool.now()))
+  for edit flush in @flushes {
+    if flush.owed.find(run.item) is some(place) { flush.in_progress.push(flush.owed.remove(place)) }
+  }
 }
 
 fn Watcher.see_repeat(edit self, run: Run) {
@@ -80,6 +87,7 @@ fn Watcher.see(edit self, event: Event) {
     :finished(run) => {
       at = @in_progress.find_where(((other, _)) => other == run) else panic("it never started")
       expect @rig.pool.now() - @in_progress.remove(at).1 >= @least_time(run.item)
+      for edit flush in @flushes { flush.in_progress.retain(item => item != run.item) }
       @see_repeat(run)
     }
     :worker_added(_) => {
@@ -93,6 +101,16 @@ fn Watcher.see(edit self, event: Event) {
   if event is :started(run) | :resumed(run) { @last_on_cpu = run.worker }
   if event is not :expired(_, _) { expect @alarms.all(alarm => alarm.time > @rig.pool.now()) }
   @see_cancellations()
+  @see_flushes()
+}
+
+fn Watcher.see_flushes(edit self) {
+  for flush in @flushes {
+    expect @rig.pool.is_done(flush.ticket)
+      == (flush.owed.is_empty() and flush.in_progress.is_empty())
+  }
+
+  @flushes.retain(flush => not @rig.pool.is_done(flush.ticket))
 }
 
 fn Watcher.see_cancellations(edit self) {
@@ -119,16 +137,31 @@ fn Watcher.ask(edit self, request: Request, item: Item, queue: Queue) {
   }
 }
 
+fn Watcher.move(edit self, item: Item, queue: Queue) {
+  if not @rig.pool.move(item, queue) { return }
+  expect @is_owed(item) and not @owed.has((item, queue))
+  @owed.retain(((other, _)) => other != item)
+  @owed.push((item, queue))
+}
+
+fn Watcher.flush(edit self, queue: Queue) {
+  owed = @owed.filter(((_, other)) => other == queue).map(((item, _)) => item)
+  in_progress = @in_progress.filter(((run, _)) => run.queue == queue).map(((run, _)) => run.item)
+  @flushes.push(Flush { ticket: @rig.pool.flush(queue), owed, in_progress })
+}
+
 fn Watcher.obey(edit self, command: Command) {
   edit pool = @rig.pool
   match command {
     :ask(request, item, queue) => @ask(request, @rig.items[item], @rig.queues[queue])
-    :flush(queue) => _ = pool.flush(@rig.queues[queue])
+    :move(item, queue) => @move(@rig.items[item], @rig.queues[queue])
+    :flush(queue) => @flush(@rig.queues[queue])
     :cancel(at) => {
       item = @rig.items[at]
       @cancellations.push((item, pool.cancel(item).ticket))
       @alarms.retain(alarm => alarm.item != item)
       @owed.retain(((other, _)) => other != item)
+      for edit flush in @flushes { flush.owed.retain(other => other != item) }
       @see_cancellations()
     }
     :renew(at) => {
@@ -144,6 +177,8 @@ fn Watcher.obey(edit self, command: Command) {
     :step(span) => if pool.next_event(pool.now() + span * 1us) is some(event) { @see(event) }
     :advance(span) => @watch(until: pool.now() + span * 1us)
   }
+
+  @see_flushes()
 }
 
 fn Watcher.watch(edit self, until: Duration) {
@@ -161,7 +196,7 @@ fn Watcher.wind_down(edit self) {
 }
 
 test "no rule is broken, all the work gets done, and the pool shrinks to one worker" (seed: u64) {
-  scenario = Scenario.new(seed, has_deadlines: each(false, true))
+  scenario = Scenario.new(seed, has_deadlines: each(false, true), has_moves: each(false, true))
   var watcher = Watcher.new(scenario)
   for command in scenario.commands { watcher.obey(command) }
   watcher.wind_down()
@@ -181,6 +216,7 @@ fn obey(edit rig: Rig, command: Command, ticket: Ticket? = none) -> Duration? {
     ) catch _ {
       false
     }
+    :move(item, queue) => _ = pool.move(rig.items[item], rig.queues[queue])
     :flush(queue) => _ = pool.flush(rig.queues[queue])
     :cancel(item) => _ = pool.cancel(rig.items[item])
     :renew(_) | :set_memory(_) => {}
@@ -197,7 +233,7 @@ fn obey(edit rig: Rig, command: Command, ticket: Ticket? = none) -> Duration? {
 }
 
 test "urgent work gets done with no memory and no worker to spare" (seed: u64) {
-  scenario = Scenario.new(seed, has_deadlines: each(false, true))
+  scenario = Scenario.new(seed, has_deadlines: each(false, true), has_moves: each(false, true))
   var rig = scenario.rig()
   rig.pool.submit(rig.pool.add_item([:sleep(1h)]), rig.pool.add_queue(:concurrent))
   rig.pool.advance(0s)
@@ -231,15 +267,22 @@ fn time_done_alone(take rig: Rig, ticket: Ticket) -> Duration {
   time_done(rig, ticket, [])
 }
 
+// Flushes every queue, so that only later runs can be moved. Moving an earlier run off another
+// queue would change how much earlier work there is to share the CPU with.
+fn with_runs_pinned(take rig: Rig) -> Rig {
+  for queue in rig.queues { _ = rig.pool.flush(queue) }
+  rig
+}
+
 test "while there's memory, later submissions don't delay a flush at all" (seed: u64) {
-  scenario = Scenario.new(seed, has_deadlines: each(false, true))
+  scenario = Scenario.new(seed, has_deadlines: each(false, true), has_moves: each(false, true))
   var rig = scenario.rig()
   for at, command in scenario.commands {
     _ = obey(edit rig, command)
     if command is :flush(queue) {
       ticket = rig.pool.flush(rig.queues[queue])
       later = scenario.commands[at..].filter(other => other is not :cancel(_))
-      expect time_done(rig, ticket, later) == time_done_alone(rig, ticket)
+      expect time_done(with_runs_pinned(rig), ticket, later) == time_done_alone(rig, ticket)
     }
   }
 }
@@ -247,7 +290,7 @@ test "while there's memory, later submissions don't delay a flush at all" (seed:
 test "once memory is back, later submissions don't delay a flush if all work is urgent" (
   seed: u64,
 ) {
-  mixed = Scenario.new(seed, has_deadlines: each(false, true))
+  mixed = Scenario.new(seed, has_deadlines: each(false, true), has_moves: each(false, true))
   queues = mixed.queues.map(plan => QueuePlan { ..plan, is_urgent: true })
   scenario = Scenario { ..mixed, queues }
   var rig = scenario.rig()
@@ -259,7 +302,8 @@ test "once memory is back, later submissions don't delay a flush if all work is 
       recovered.pool.set_memory(:available)
       ticket = recovered.pool.flush(rig.queues[queue])
       later = scenario.commands[at..].filter(other => other is not :cancel(_))
-      expect time_done(recovered, ticket, later) == time_done_alone(recovered, ticket)
+      expect time_done(with_runs_pinned(recovered), ticket, later)
+        == time_done_alone(recovered, ticket)
     }
   }
 }

@@ -10,6 +10,7 @@ pub data QueuePlan { concurrency: Concurrency, is_urgent: Bool }
 // microseconds, so the next command lands between the events of one moment.
 pub type Command =
   | ask(Request, Size, Size)
+  | move(Size, Size)
   | flush(Size)
   | cancel(Size)
   | renew(Size)
@@ -28,7 +29,7 @@ pub data Scenario {
 // A pool that's set up for a scenario.
 pub data Rig { pool: Pool, items: List<Item>, queues: List<Queue> }
 
-pub fn Scenario.new(seed: u64, has_deadlines: Bool) -> Scenario {
+pub fn Scenario.new(seed: u64, has_deadlines: Bool, has_moves: Bool) -> Scenario {
   var rng = random.new(seed)
   queues = List.filled_by(1 + rng.below(3), _ => random_queue(edit rng))
   scripts = List.filled_by(1 + rng.below(10), _ => random_script(edit rng))
@@ -36,7 +37,8 @@ pub fn Scenario.new(seed: u64, has_deadlines: Bool) -> Scenario {
 
   // Some pools are swamped, and others are mostly idle.
   pace = 2 + rng.below(12)
-  commands = List.filled_by(210, _ => match rng.below(21) {
+  kinds = if has_moves { 25 } else { 21 }
+  commands = List.filled_by(10 * kinds, _ => match rng.below(kinds) {
     0..=8 => {
       request = if has_deadlines { random_request(edit rng) } else { :submit }
       Command.ask(request, rng.below(scripts.size), rng.below(queues.size))
@@ -46,7 +48,8 @@ pub fn Scenario.new(seed: u64, has_deadlines: Bool) -> Scenario {
     12 => :set_memory(if rng.below(2) == 0 { :available } else { :exhausted })
     13..=16 => :step(rng.below(pace))
     17 => :renew(rng.below(scripts.size))
-    else => :advance(rng.below(pace))
+    18..=20 => :advance(rng.below(pace))
+    else => :move(rng.below(scripts.size), rng.below(queues.size))
   })
 
   Scenario { idle_timeout: rng.below(12), queues, scripts, intervals, commands }
