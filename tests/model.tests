@@ -3,10 +3,11 @@
 
 import workpools { Event, Memory, Refusal, Run, Ticket, Worker }
 import ./helpers { Request, ask }
-import ./scenario { Rig, Scenario }
+import ./scenario { Command, Rig, Scenario }
 
 type Phase = pending | started | over
 
+// `flushed_at` is how many jobs there were when a flush first waited for this one.
 type Job {
   item: Size,
   queue: Size,
@@ -16,7 +17,7 @@ type Job {
   compute_left: Int = 0,
   wakes_at: Int = 0,
   is_canceled: Bool = false,
-  is_flushed: Bool = false,
+  flushed_at: Size? = none,
 }
 
 type Alarm { item: Size, queue: Size, time: Int }
@@ -71,7 +72,7 @@ fn Model.ask(edit self, request: Request, item: Size, queue: Size, rig: Rig) -> 
 
 fn Model.move(edit self, item: Size, queue: Size) -> Bool {
   at = @job_of(item, :pending) else return false
-  if @jobs[at].queue == queue or @jobs[at].is_flushed { return false }
+  if @jobs[at].queue == queue or @jobs[at].flushed_at is not none { return false }
   @jobs[at].phase = :over
   @jobs.push(Job { item, queue })
   true
@@ -92,18 +93,19 @@ fn Model.may_grow(self) -> Bool {
   @memory == :available and (@has_blocked or not @jobs.any(job => @is_awake(job)))
 }
 
-fn Model.can_start(self, at: Size) -> Bool {
+fn Model.is_ready(self, at: Size) -> Bool {
   job = @jobs[at]
-  if job.phase != :pending or @holder is not none { return false }
-  if @job_of(job.item, :started) is not none { return false }
-
-  plan = @scenario.queues[job.queue]
+  if job.phase != :pending or @job_of(job.item, :started) is not none { return false }
   ahead = @jobs[..at].count(other => other.queue == job.queue and other.phase != :over)
-  if not plan.has_room(ahead) { return false }
+  @scenario.queues[job.queue].has_room(ahead)
+}
 
+fn Model.can_start(self, at: Size) -> Bool {
+  if @holder is not none or not @is_ready(at) { return false }
   if not @idle.is_empty() or @may_grow() { return true }
   if @memory == :available and @last_on_cpu != :rescuer { return false }
-  plan.is_urgent and not @jobs.any(other => other.phase == :started and other.worker == :rescuer)
+  @scenario.queues[@jobs[at].queue].is_urgent
+    and not @jobs.any(other => other.phase == :started and other.worker == :rescuer)
 }
 
 fn Model.run(self, at: Size, rig: Rig) -> Run {
@@ -247,43 +249,65 @@ fn Pair.compare(self) {
   }
 }
 
+fn Pair.obey(edit self, command: Command) {
+  match command {
+    :ask(request, item, queue) =>
+      expect @ask(request, item, queue) == @model.ask(request, item, queue, @rig)
+    :move(item, queue) =>
+      expect @rig.pool.move(@rig.items[item], @rig.queues[queue]) == @model.move(item, queue)
+    :flush(queue) => {
+      jobs = @model.unfinished(job => job.queue == queue)
+      for at in jobs {
+        @model.jobs[at].flushed_at = @model.jobs[at].flushed_at else @model.jobs.size
+      }
+
+      @tickets.push((@rig.pool.flush(@rig.queues[queue]), jobs))
+      @try_wait()
+    }
+    :cancel(item) => @cancel(item)
+    :renew(item) => {
+      is_idle =
+        @model.unfinished(job => job.item == item).is_empty() and @model.alarm_of(item) is none
+      expect @rig.renew(item, @model.scenario) == is_idle
+    }
+    :set_memory(memory) => {
+      @rig.pool.set_memory(memory)
+      @model.memory = memory
+    }
+    :step(span) => _ = @step(@model.time + span)
+    :advance(span) => {
+      var in_one_call = copy @rig
+      in_one_call.pool.advance(span * 1us)
+      until = @model.time + span
+      while @step(until) {}
+      Pair { ..self, rig: in_one_call }.compare()
+    }
+  }
+
+  @compare()
+}
+
 test "a pool agrees with the plain version, event for event" (seed: u64) {
   scenario = Scenario.new(seed, has_deadlines: each(false, true), has_moves: each(false, true))
   var pair = Pair { rig: scenario.rig(), model: Model { scenario } }
+  for command in scenario.commands { pair.obey(command) }
+}
+
+// A cancellation can, by freeing a slot for a flushed run. A move frees slots too.
+test "no move leaves a flushed run waiting while later work computes" (seed: u64) {
+  scenario = Scenario.new(seed, has_deadlines: each(false, true), has_moves: true)
+  var pair = Pair { rig: scenario.rig(), model: Model { scenario } }
   for command in scenario.commands {
-    match command {
-      :ask(request, item, queue) =>
-        expect pair.ask(request, item, queue) == pair.model.ask(request, item, queue, pair.rig)
-      :move(item, queue) => {
-        has_moved = pair.rig.pool.move(pair.rig.items[item], pair.rig.queues[queue])
-        expect has_moved == pair.model.move(item, queue)
-      }
-      :flush(queue) => {
-        jobs = pair.model.unfinished(job => job.queue == queue)
-        for at in jobs { pair.model.jobs[at].is_flushed = true }
-        pair.tickets.push((pair.rig.pool.flush(pair.rig.queues[queue]), jobs))
-        pair.try_wait()
-      }
-      :cancel(item) => pair.cancel(item)
-      :renew(item) => {
-        is_idle = pair.model.unfinished(job => job.item == item).is_empty()
-          and pair.model.alarm_of(item) is none
-        expect pair.rig.renew(item, scenario) == is_idle
-      }
-      :set_memory(memory) => {
-        pair.rig.pool.set_memory(memory)
-        pair.model.memory = memory
-      }
-      :step(span) => _ = pair.step(pair.model.time + span)
-      :advance(span) => {
-        var in_one_call = copy pair.rig
-        in_one_call.pool.advance(span * 1us)
-        until = pair.model.time + span
-        while pair.step(until) {}
-        Pair { ..pair, rig: in_one_call }.compare()
+    if command is :cancel(_) | :set_memory(_) { continue }
+    pair.obey(command)
+
+    var settled = copy pair.model
+    while settled.event_now(pair.rig) is not none {}
+    holder = settled.holder else continue
+    for at, job in settled.jobs {
+      if job.flushed_at is some(first_later) and holder >= first_later {
+        expect not settled.is_awake(job) and not settled.is_ready(at)
       }
     }
-
-    pair.compare()
   }
 }
