@@ -94,6 +94,28 @@ fn cancel_at_random() {
   confirm(pool.now() == run_count / 2 * 1us, "only the other half to run")
 }
 
+// Moves every run to an urgent queue and back, each time in a random order, and then runs them.
+fn move_at_random(name: Str, concurrency: Concurrency) {
+  var pool = Pool.new(), rng = random.new(5)
+  (home, away) = (pool.add_queue(concurrency), pool.add_queue(concurrency, is_urgent: true))
+  var items = List.filled_by(run_count, _ => pool.add_item([:compute(1us)]))
+  for item in items { pool.submit(item, home) }
+  var started = List<Item>()
+  pool.set_memory(:exhausted)
+  timed(name, () => {
+    for queue in [away, home] {
+      rng.shuffle(edit items)
+      for item in items { confirm(pool.move(item, queue), "every run to move") }
+    }
+
+    while pool.next_event() is some(event) {
+      if event is :started(run) { started.push(run.item) }
+    }
+  })
+
+  confirm(started == items, "each to run once, in the order they were last moved")
+}
+
 fn rescue_past_ordinary_work() {
   var pool = Pool.new()
   (ordinary, urgent) = (pool.add_queue(:concurrent), pool.add_queue(:concurrent, is_urgent: true))
@@ -153,6 +175,8 @@ fn main() {
   scattered_sleepers()
   flush_after_each()
   cancel_at_random()
+  move_at_random("moved twice, between ordered queues", :ordered)
+  move_at_random("moved twice, between concurrent queues", :concurrent)
   rescue_past_ordinary_work()
 
   var rng = random.new(4)
