@@ -261,7 +261,27 @@ pub fn Pool.rearm(edit self, item: Item, queue: Queue, delay: Span) -> ignorable
 // pending, is pending there already, or has a flush waiting for its pending run.
 pub fn Pool.move(edit self, item: Item, queue: Queue) -> Bool {
   claim never allocates
+  claim result == (old @scheduler).can_move(item, queue)
+  claim if result {
+    submits(old @scheduler, @scheduler, item.index, queue)
+  } else {
+    identical(self, old self)
+  }
 
+  // No run is lost or gained, and no ticket becomes done.
+  claim @is_pending(item) == (old self).is_pending(item)
+  claim every ticket: Ticket {
+    if (old self).has_issued(ticket) { @is_done(ticket) == (old self).is_done(ticket) }
+  }
+
+  // No flush so far loses the run, or comes to wait for it.
+  claim every ticket: Ticket {
+    if result and (old self).has_issued(ticket) and ticket.goal is :drained(_, _) {
+      not (old self).waits_for_pending(ticket, item) and not @waits_for_pending(ticket, item)
+    }
+  }
+
+  proof generation_has_begun(@scheduler, item.index)
   pending = @scheduler.state(item).pending else return false
   Submission { queue: from, generation, .. } = pending.submission
   if from == queue { return false }

@@ -88,6 +88,20 @@ proof fn rescuer_is_ready(scheduler: Scheduler) {
   }
 }
 
+// A pending run is counted in its generation, so that isn't one that's still to come.
+proof fn generation_has_begun(scheduler: Scheduler, index: Int) {
+  require scheduler.is_sound()
+  claim if scheduler.items.get(index)?.pending is some(pending) {
+    pending.submission.generation <= scheduler.current(pending.submission.queue.index)
+  }
+
+  if scheduler.items.get(index)?.pending is some(pending) {
+    Submission { queue, generation, .. } = pending.submission
+    sum_without(scheduler.items, index, state => state.runs_in(queue.index, generation))
+    prove counted(scheduler.queues, queue.index, generation) > 0
+  }
+}
+
 // A ticket becomes done in an event only if that's the finish of a run that it waits for.
 proof fn only_a_finish_completes(before: Pool, after: Pool, event: Event?, ticket: Ticket) {
   require accounts_for(event, before.scheduler.items, after.scheduler.items)

@@ -24,6 +24,13 @@ spec fn Scheduler.refuses(self, item: Item, queue: Queue) -> Bool {
   pending.submission.queue != queue
 }
 
+// The item is pending on another queue, and no flush has closed its run's generation.
+spec fn Scheduler.can_move(self, item: Item, queue: Queue) -> Bool {
+  @items.get(item.index)?.pending is some(pending)
+    and pending.submission.queue != queue
+    and pending.submission.generation == @current(pending.submission.queue.index)
+}
+
 // The same handles are good, and each has the same steps and interval.
 spec fn same_items(before: [ItemState], after: [ItemState]) -> Bool {
   after.size == before.size and every at, state in before {
@@ -353,6 +360,11 @@ spec fn Ticket.waits_for(self, submission: Submission) -> Bool {
     :stopped(_, number) => submission.number == number
     :nothing => false
   }
+}
+
+spec fn Pool.waits_for_pending(self, ticket: Ticket, item: Item) -> Bool {
+  @scheduler.items.get(item.index)?.pending is some(pending)
+    and ticket.waits_for(pending.submission)
 }
 
 // This was the last run to finish, and since then no time has passed and no run has had the CPU.
