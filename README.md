@@ -1,5 +1,5 @@
 # workpools
-A kernel work queue, with simulated workers, one simulated CPU and a simulated clock. Drivers submit items, made of steps of computing and sleeping, to ordered or concurrent queues. The queues share a pool that adds a worker only when the running one blocks, and retires those that stay idle. If memory runs out, a reserved worker serves the urgent queues. An item can also be armed to be submitted after a delay, and can repeat.
+A kernel work queue, with simulated workers, one simulated CPU and a simulated clock. Drivers submit items, made of steps of computing and sleeping, to ordered or concurrent queues. The queues share a pool that adds a worker only when the running one blocks, and retires those that stay idle. If memory runs out, a reserved worker serves the urgent queues. An item can also be armed to be submitted after a delay, and can repeat, and a pending one can be moved to another queue.
 
 Add it to a project with `stet add DIR kernel/workpools`, where DIR is this folder. Your first `stet prove` after that takes up to a minute longer, since it checks that the scheduler uses its heaps correctly.
 
@@ -38,6 +38,17 @@ pool.wait(pool.cancel(poll).ticket)
 
 **Events needn't run out while an item repeats.** So give an `until` to a loop over `next_event`, or cancel the item first. `wait` still returns as soon as its ticket is done. But if the ticket never can be, because a run outlasts the clock, `wait` goes through the repeats until the clock ends, which can be forever in practice.
 
+## Moving a pending item
+```stet
+pool.submit(write_pages, ordinary)
+pool.set_memory(:exhausted)
+if pool.move(write_pages, urgent) {  // Now the rescuer can take it.
+  pool.wait(pool.flush(urgent))
+}
+```
+
+**Move first, and then flush.** A run that a flush is waiting for can't be moved, since the flush would have to either let it go or wait behind later work. That's so even if you've thrown the ticket away.
+
 ## The calls
 | Call | What it does |
 |-|-|
@@ -48,7 +59,8 @@ pool.wait(pool.cancel(poll).ticket)
 | `arm(item, queue, delay)` | Has the item submitted after the delay, or at once if that's zero. Until then it isn't pending, and no flush waits for it. Returns false, and changes nothing, if it was already armed or pending. It fails as `submit` does. |
 | `rearm(item, queue, delay)` | The same, but an item that's already armed gets a fresh deadline, earlier or later, and the answer is true. |
 | `deadline(item)` | Returns when the item will expire, or none if it isn't armed. A deadline past the clock's end never expires, and reads as the clock's end. |
-| `flush(queue)` | Returns a ticket that's done once the queue's runs so far have finished or been canceled. |
+| `move(item, queue)` | Moves the item's pending run to the back of that queue, as if it had been submitted there just now, and returns true. A run in progress stays where it is. Returns false, and changes nothing, if the item isn't pending (an armed one isn't), is pending there already, or has a flush waiting for its pending run. |
+| `flush(queue)` | Returns a ticket that's done once the queue's runs so far have finished or been canceled. Those that are pending can't be moved from then on. |
 | `cancel(item)` | Drops the item's deadline or pending run, and stops it repeating until it's next submitted or armed. A run that has started is left to finish, and the item can't be submitted or armed until it has. Returns `was_pending`, `was_armed`, and a `ticket` that's done when the item is idle. |
 | `remove_item(item)` | Frees an item. It fails if the item is armed, pending or running. |
 | `is_done(ticket)`, `wait(ticket)` | Tests a ticket, or runs until it's done. |
@@ -59,7 +71,7 @@ pool.wait(pool.cancel(poll).ticket)
 
 Nothing runs except in `wait`, `advance` and `next_event`, and the same calls always give the same events. Expiries come before the other events of their instant, in the order their deadlines were last set. The CPU goes to the earliest submission that can use it, so a worker that wakes takes it from a later one. Later work can delay a flush only after a cancellation or a shortage of memory. NOTES.md lists those cases, and the finer rules.
 
-`submit`, `flush` and `is_done` take constant time (amortized for `flush`), unless `submit` drops a deadline. Setting or dropping a deadline, a cancellation or an event takes logarithmic time at worst, amortized. In test/scale.stet, submitting and running an item takes about 50 to 100 ns, or about 2 µs with a million workers asleep for random times. With a million armed, arming, re-arming and then canceling or running one takes about 1 µs.
+`submit`, `flush` and `is_done` take constant time (amortized for `flush`), unless `submit` drops a deadline. Setting or dropping a deadline, a move, a cancellation or an event takes logarithmic time at worst, amortized. In test/scale.stet, submitting and running an item takes about 50 to 100 ns, or about 2 µs with a million workers asleep for random times. With a million armed, arming, re-arming and then canceling or running one takes about 1 µs. With a million pending, a move at random takes up to about 1 µs.
 
 ## What's proved
 The claims are in workpools.stet, and the terms that they use are in core/terms.stet.
@@ -69,7 +81,7 @@ The claims are in workpools.stet, and the terms that they use are in core/terms.
 - Submitting a pending item changes nothing. Any other submission makes the item pending, unless it's being canceled or is armed for another queue.
 - `add_item`, `remove_item`, `add_queue` and `set_memory` leave every run and deadline as it was. `remove_item` fails exactly when the item is armed, pending or running, and then changes nothing.
 - Only `next_event`, `wait` and `advance` move the clock, the CPU or the workers, and only `set_memory` changes whether there's memory.
-- `submit`, `arm`, `rearm`, `cancel` and an expiry never allocate. The compiler checks this.
+- `submit`, `arm`, `rearm`, `move`, `cancel` and an expiry never allocate. The compiler checks this.
 
 **Deadlines**
 - An item has one deadline at most, and is never both armed and pending.
@@ -79,13 +91,18 @@ The claims are in workpools.stet, and the terms that they use are in core/terms.
 - A repeating item is armed as its run finishes, just as the table says. No other event sets, moves or drops a deadline, and no call on one item touches another's.
 - An item that isn't armed, pending or running stays that way until it's submitted or armed.
 
+**Moves**
+- After a move, the item still has one pending run. It's on the new queue, after all earlier submissions, and every other run and deadline is as it was. So the rules here hold for it as for a new submission, however often it's moved, and it starts only once.
+- `move` returns true exactly when the item is pending on another queue, in a generation that's still open. If it returns false, nothing changes. That only a flush closes a generation is only tested.
+- A move never makes a ticket done. No earlier flush was waiting for a run that's moved, and none waits for it afterward.
+
 **Order and limits**
 - When an ordered queue starts a run, nothing else is running on it, and all else that's pending there was submitted later.
 - No queue has more runs in progress than its limit. A run gets its turn exactly when fewer than that many of its queue's earlier runs are unfinished.
 - The linked heaps in core/lines.stet lose no member, and give out one with the lowest key.
 
 **Flushes and cancellations**
-- A flush's ticket is done exactly when none of the runs submitted to its queue before it is still pending or running. This is proved in parts: each run keeps its generation, the generations' counts stay right, and a flush's boundary falls between the earlier runs and the later ones.
+- A flush's ticket is done exactly when none of the runs submitted to its queue before it is still pending or running. This is proved in parts: each run keeps its generation unless it's moved, no run is moved from under a flush, the generations' counts stay right, and a flush's boundary falls between the earlier runs and the later ones.
 - `cancel` drops the item's deadline or pending run, and no other, and says which it had. Its ticket is done at once if the item isn't running. Otherwise `submit`, `arm` and `rearm` refuse the item until its run finishes, and after the call in which the ticket becomes done, the item isn't armed, pending or running.
 - A ticket that's done stays done, even if its item is submitted again or removed.
 - `wait` changes nothing if its ticket is done already. Otherwise it returns as the last run that it waits for finishes, with no later event and no more time passed.
@@ -103,7 +120,8 @@ The claims are in workpools.stet, and the terms that they use are in core/terms.
 
 ## What's only tested
 - That a run takes each of its steps, and when each thing happens.
-- That a worker that wakes takes the CPU from a later submission, and that later submissions don't delay a flush at all, if memory has never run out and nothing is canceled after the flush. If every queue is urgent, memory need only be back by the time of the flush.
+- That a worker that wakes takes the CPU from a later submission, and that later submissions don't delay a flush at all, if memory has never run out and, after the flush, nothing is canceled and no earlier run is moved. If every queue is urgent, memory need only be back by the time of the flush.
+- That no move leaves a flushed run waiting for the CPU while later work computes, in a pool that has had no cancellation or shortage of memory.
 - Which reason a refusal gives.
 - Which idle worker gets a run, that all of a run's events name that worker, and that idle workers retire.
 - That correct use never panics.
