@@ -88,31 +88,33 @@ The claims are in workpools.stet, and the terms that they use are in core/terms.
 - `arm` and `rearm` return true, return false or fail just as the table says. If they don't return true, nothing changes. If they do, the deadline is now plus the delay and nothing else changes, or with a delay of zero, the item is submitted.
 - The clock never passes a deadline, whether or not there's memory, and nothing but an expiry happens while one is due.
 - An item expires only at exactly its present deadline. That uses the deadline up, and submits the item to its queue, after all earlier submissions. Equal deadlines expire in the order they were last set.
-- A repeating item is armed as its run finishes, just as the table says. No other event sets, moves or drops a deadline, and no call on one item touches another's.
+- A repeating item is armed with its interval as its run finishes, unless it's already armed, pending or being canceled. That it's armed for that run's queue is only tested.
+- No event but an expiry or that finish sets, moves or drops a deadline, and no call on one item touches another's.
 - An item that isn't armed, pending or running stays that way until it's submitted or armed.
 
 **Moves**
 - After a move, the item still has one pending run. It's on the new queue, after all earlier submissions, and every other run and deadline is as it was. So the rules here hold for it as for a new submission, however often it's moved, and it starts only once.
-- `move` returns true exactly when the item is pending on another queue, in a generation that's still open. If it returns false, nothing changes. That only a flush closes a generation is only tested.
-- A move never makes a ticket done. No earlier flush was waiting for a run that's moved, and none waits for it afterward.
+- `move` returns true only if the item is pending on another queue, and no flush is waiting for that run. That it returns true in every such case is only tested. If it returns false, nothing changes.
+- A move never makes a ticket done, and no flush from before the move waits for the moved run.
 
 **Order and limits**
 - When an ordered queue starts a run, nothing else is running on it, and all else that's pending there was submitted later.
-- No queue has more runs in progress than its limit. A run gets its turn exactly when fewer than that many of its queue's earlier runs are unfinished.
-- The linked heaps in core/lines.stet lose no member, and give out one with the lowest key.
+- No queue has more runs in progress than its limit. A pending run has its turn, so that its queue no longer holds it back, exactly when fewer than that many of the queue's earlier runs are unfinished.
+- The lines in which runs and deadlines wait lose none of them, and give out the earliest first.
 
 **Flushes and cancellations**
-- A flush's ticket is done exactly when none of the runs submitted to its queue before it is still pending or running. This is proved in parts: each run keeps its generation unless it's moved, no run is moved from under a flush, the generations' counts stay right, and a flush's boundary falls between the earlier runs and the later ones.
+- A flush's ticket is done exactly when every run that its queue had at the flush has finished, or was canceled before it started. That follows from several claims together. How soon it happens, and whether later work can delay it, is only tested.
 - `cancel` drops the item's deadline or pending run, and no other, and says which it had. Its ticket is done at once if the item isn't running. Otherwise `submit`, `arm` and `rearm` refuse the item until its run finishes, and after the call in which the ticket becomes done, the item isn't armed, pending or running.
 - A ticket that's done stays done, even if its item is submitted again or removed.
 - `wait` changes nothing if its ticket is done already. Otherwise it returns as the last run that it waits for finishes, with no later event and no more time passed.
 
 **Progress**
 - The clock never goes back. `advance` moves it by exactly its span, up to the clock's end, and leaves no run's work or deadline overdue. `next_event` never takes it past `until`, and stops it there if nothing happens.
-- No run is left out. If the CPU is free and a run could use it, `next_event` lets no time pass. After any expiries, it gives the CPU to the earliest run that has a worker or can get one, or else adds a worker.
+- No run is left out. If `next_event` is called while the CPU is free and a run could use it, no time passes. After any expiries, it gives the CPU to the earliest run that has a worker or can get one, or else adds a worker.
 - A run never gets the CPU while an earlier one is awake.
 - `next_event`, `wait` and `advance` always come to an end, since the events run out unless more is submitted or armed. While an item repeats, that may be only because the clock ends. If they've run out and nothing is running, nothing is pending. `wait` fails only if a run in progress is due to compute or sleep past the end of the clock.
-- The rescuer starts a run at once, after any expiries, if memory is exhausted, every other worker is asleep, it's free itself, and an urgent run has its turn and isn't waiting for its item's previous run. It takes only urgent runs, one at a time, and only when no worker is idle or can be added.
+- If memory is exhausted and every worker is asleep, a free rescuer starts an urgent run at once, after any expiries. The run must have its turn, and not be waiting for its item's previous run.
+- The rescuer takes only urgent runs, one at a time, and only when no worker is idle or can be added.
 - The rescuer starts a run only while memory is exhausted, or when it was itself the last to have the CPU. That means that no run has started or resumed since the rescuer finished one.
 - A worker is added only if memory is available, no worker is idle and none has the CPU. While a run is awake, the last one to have the CPU must also have blocked.
 
@@ -123,7 +125,8 @@ The claims are in workpools.stet, and the terms that they use are in core/terms.
 - That a worker that wakes takes the CPU from a later submission, and that later submissions don't delay a flush at all, if memory has never run out and, after the flush, nothing is canceled and no earlier run is moved. If every queue is urgent, memory need only be back by the time of the flush.
 - That no move leaves a flushed run waiting for the CPU while later work computes, in a pool that has had no cancellation or shortage of memory.
 - Which reason a refusal gives.
-- Which idle worker gets a run, that all of a run's events name that worker, and that idle workers retire.
+- Which idle worker gets a run, and that idle workers retire.
+- That a run's later events name the same worker and queue as its start did.
 - That correct use never panics.
 - How long the calls take.
 
