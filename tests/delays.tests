@@ -1,0 +1,106 @@
+// How later work can hold up a flush, by keeping the CPU from a run that's ready to start.
+
+import workpools { Item, Pool, Step, Ticket }
+import ./helpers { story }
+
+// A flush, and the items that the test names a, b, c and so on.
+type Stage { pool: Pool, flush: Ticket, items: List<Item> }
+
+fn Stage.story(edit self, until: Duration) -> List<Text> {
+  story(edit @pool, @items, until).filter(line => not line.contains("worker"))
+}
+
+fn Stage.time_done(take self) -> Duration {
+  @pool.wait(@flush)
+  @pool.now()
+}
+
+// At 10 ms, canceling a's second run leaves b ready to start. b is flushed, and c and d are later.
+fn after_cancellation(sleeper: [Step], computer: [Step]) -> Stage {
+  var pool = Pool.new()
+  (p, c) = (pool.add_queue(:ordered), pool.add_queue(:concurrent))
+  (a, b) = (pool.add_item([:sleep(2h)]), pool.add_item([:compute(1ms)]))
+  pool.submit(a, c)
+  pool.advance(0s)
+  for item in [a, b] { pool.submit(item, p) }
+  flush = pool.flush(p)
+
+  later = [pool.add_item(sleeper), pool.add_item(computer)]
+  for item in later { pool.submit(item, c) }
+  pool.advance(10ms)
+  _ = pool.cancel(a)
+  Stage { pool, flush, items: [a, b, later[0], later[1]] }
+}
+
+test "after a cancellation, a later run that wakes may compute ahead of a flushed one" {
+  var stage = after_cancellation([:sleep(11ms), :compute(1h)], [:compute(12ms)])
+  expect stage.story(until: 1s) == ["11 c resumes"]
+  expect stage.time_done() == 1h + 12ms
+}
+
+test "a later run that wakes and finishes ends the wait, however long another has left" {
+  expect after_cancellation([:sleep(11ms), :compute(1ms)], [:compute(1h)]).time_done() == 13ms
+}
+
+test "a long job ends the wait by sleeping" {
+  var stage =
+    after_cancellation([:sleep(11ms), :compute(5ms), :sleep(1ms), :compute(1h)], [:compute(1h)])
+  expect stage.story(until: 16ms) == ["11 c resumes", "16 c sleeps", "16 b starts on 4"]
+  expect stage.time_done() == 17ms
+}
+
+// At 10 ms, with memory back, the rescuer finishes a. That leaves a's second run ready to start, on
+// an ordinary queue that's flushed. b and c are later, and b is urgent.
+fn after_shortage(urgent: [Step], computer: [Step]) -> Stage {
+  var pool = Pool.new()
+  (p, q) = (pool.add_queue(:ordered), pool.add_queue(:ordered, is_urgent: true))
+  c = pool.add_queue(:concurrent)
+  pool.set_memory(:exhausted)
+  pool.submit(pool.add_item([:sleep(1ms)]), c)
+  items = [pool.add_item([:sleep(10ms)]), pool.add_item(urgent), pool.add_item(computer)]
+  pool.submit(items[0], q)
+  pool.advance(2ms)
+  pool.set_memory(:available)
+  pool.submit(items[0], p)
+  flush = pool.flush(p)
+
+  pool.submit(items[1], q)
+  pool.submit(items[2], c)
+  Stage { pool, flush, items }
+}
+
+test "after a shortage, the rescuer may start a later urgent run ahead of a flushed one" {
+  var stage = after_shortage([:compute(1h)], [:compute(10ms)])
+  expect stage.story(until: 1s)
+    == ["2 c starts on 1", "10 a resumes", "10 a finishes", "10 b starts on the rescuer"]
+  expect stage.time_done() == 1h + 22ms
+}
+
+test "a later urgent run that sleeps on the rescuer ends the wait" {
+  expect after_shortage([:sleep(1ms)], [:compute(1h)]).time_done() == 20ms
+}
+
+// At 10 ms, moving a's second run leaves b ready to start. The flush is of c alone.
+fn after_move(has_later_work: Bool) -> Stage {
+  var pool = Pool.new()
+  (p, q, c) = (pool.add_queue(:ordered), pool.add_queue(:ordered), pool.add_queue(:concurrent))
+  var items = [:sleep(1000ms), :compute(80ms), Step.sleep(100ms)].map(step => pool.add_item([step]))
+  pool.submit(items[0], c)
+  pool.advance(0s)
+  for item in items[..2] { pool.submit(item, p) }
+  pool.submit(items[2], q)
+  flush = pool.flush(q)
+
+  items.push(pool.add_item([:compute(99ms)]))
+  if has_later_work { pool.submit(items[3], c) }
+  pool.advance(10ms)
+  expect pool.move(items[0], c)
+  Stage { pool, flush, items }
+}
+
+test "after a move, a flush can be late by the computing that a wait put off" {
+  var stage = after_move(has_later_work: true)
+  expect stage.story(until: 178ms) == ["99 d finishes", "99 b starts on 3"]
+  expect stage.time_done() == 179ms
+  expect after_move(has_later_work: false).time_done() == 100ms
+}
