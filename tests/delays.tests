@@ -104,3 +104,32 @@ test "after a move, a flush can be late by the computing that a wait put off" {
   expect stage.time_done() == 179ms
   expect after_move(has_later_work: false).time_done() == 100ms
 }
+
+// At 10 ms, a cancellation leaves b ready to start. Just afterward, c and then d wake, and the
+// flush is of d alone. All three came before the flush.
+fn with_earlier_sleepers(has_later_work: Bool) -> Stage {
+  var pool = Pool.new()
+  (p, q, c) = (pool.add_queue(:ordered), pool.add_queue(:ordered), pool.add_queue(:concurrent))
+  items = [
+    pool.add_item([:sleep(2h)]),
+    pool.add_item([:compute(10ms)]),
+    pool.add_item([:sleep(11ms), :sleep(5ms), :compute(1h)]),
+    pool.add_item([:sleep(12ms), :compute(1ms)]),
+  ]
+
+  pool.submit(items[0], c)
+  pool.advance(0s)
+  for at, queue in [p, p, c, q] { pool.submit(items[at], queue) }
+  flush = pool.flush(q)
+
+  if has_later_work { pool.submit(pool.add_item([:compute(12ms)]), c) }
+  pool.advance(10ms)
+  _ = pool.cancel(items[0])
+  Stage { pool, flush, items }
+}
+
+// b waits for just 1 ms. But that lets c begin its second sleep sooner, and so wake ahead of d.
+test "a flush can also be late by the computing of an earlier run that a wait brought forward" {
+  expect with_earlier_sleepers(has_later_work: false).time_done() == 21ms
+  expect with_earlier_sleepers(has_later_work: true).time_done() == 1h + 22ms
+}
