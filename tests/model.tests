@@ -5,10 +5,10 @@ import workpools { Event, Memory, Refusal, Run, Ticket, Worker }
 import ./helpers { Request, ask }
 import ./scenario { Command, Rig, Scenario }
 
-type Phase = pending | started | over
+pub type Phase = pending | started | over
 
 // `flushed_at` is how many jobs there were when a flush first waited for this one.
-type Job {
+pub data Job {
   item: Size,
   queue: Size,
   phase: Phase = :pending,
@@ -20,12 +20,12 @@ type Job {
   flushed_at: Size? = none,
 }
 
-type Alarm { item: Size, queue: Size, time: Int }
+pub data Alarm { item: Size, queue: Size, time: Int }
 
 type Answer = accepted | unchanged | refused(Refusal)
 
 // `alarms` are in the order they were set.
-type Model {
+pub data Model {
   scenario: Scenario,
   jobs: List<Job> = [],
   alarms: List<Alarm> = [],
@@ -87,13 +87,13 @@ fn Model.unfinished(self, matches: fn(Job) -> Bool) -> List<Size> {
   found
 }
 
-fn Model.is_awake(self, job: Job) -> Bool { job.phase == :started and job.wakes_at <= @time }
+pub fn Model.is_awake(self, job: Job) -> Bool { job.phase == :started and job.wakes_at <= @time }
 
 fn Model.may_grow(self) -> Bool {
   @memory == :available and (@has_blocked or not @jobs.any(job => @is_awake(job)))
 }
 
-fn Model.is_ready(self, at: Size) -> Bool {
+pub fn Model.is_ready(self, at: Size) -> Bool {
   job = @jobs[at]
   if job.phase != :pending or @job_of(job.item, :started) is not none { return false }
   ahead = @jobs[..at].count(other => other.queue == job.queue and other.phase != :over)
@@ -160,7 +160,7 @@ fn Model.start(edit self, at: Size, rig: Rig) -> Event {
   :started(@run(at, rig))
 }
 
-fn Model.event_now(edit self, rig: Rig) -> Event? {
+pub fn Model.event_now(edit self, rig: Rig) -> Event? {
   if @alarms.find_where(alarm => alarm.time == @time) is some(at) {
     Alarm { item, queue, .. } = @alarms.remove(at)
     @jobs.push(Job { item, queue })
@@ -184,7 +184,7 @@ fn Model.event_now(edit self, rig: Rig) -> Event? {
   :worker_retired(worker)
 }
 
-fn Model.next_event(edit self, until: Int, rig: Rig) -> Event? {
+pub fn Model.next_event(edit self, until: Int, rig: Rig) -> Event? {
   loop {
     if @event_now(rig) is some(event) { return event }
     if @time == until { return none }
@@ -194,7 +194,7 @@ fn Model.next_event(edit self, until: Int, rig: Rig) -> Event? {
 }
 
 // The pool and the model side by side. Each ticket is kept with the jobs that it waits for.
-type Pair { rig: Rig, model: Model, tickets: List<(Ticket, List<Size>)> = [] }
+pub data Pair { rig: Rig, model: Model, tickets: List<(Ticket, List<Size>)> = [] }
 
 fn Pair.ask(edit self, request: Request, item: Size, queue: Size) -> Answer {
   is_new = ask(edit @rig.pool, request, @rig.items[item], @rig.queues[queue]) catch refusal {
@@ -215,11 +215,11 @@ fn Pair.cancel(edit self, item: Size) {
   @try_wait()
 }
 
-fn Pair.step(edit self, until: Int) -> Bool {
+pub fn Pair.step(edit self, until: Int) -> Event? {
   event = @rig.pool.next_event(until * 1us)
   expect event == @model.next_event(until, @rig)
   @compare()
-  event is not none
+  event
 }
 
 // Waits for the newest ticket in a copy, which has to stop at the same event as the model does.
@@ -249,7 +249,7 @@ fn Pair.compare(self) {
   }
 }
 
-fn Pair.obey(edit self, command: Command) {
+pub fn Pair.obey(edit self, command: Command) {
   match command {
     :ask(request, item, queue) =>
       expect @ask(request, item, queue) == @model.ask(request, item, queue, @rig)
@@ -279,7 +279,7 @@ fn Pair.obey(edit self, command: Command) {
       var in_one_call = copy @rig
       in_one_call.pool.advance(span * 1us)
       until = @model.time + span
-      while @step(until) {}
+      while @step(until) is not none {}
       Pair { ..self, rig: in_one_call }.compare()
     }
   }

@@ -45,7 +45,7 @@ pub fn Scenario.new(seed: u64, has_deadlines: Bool, has_moves: Bool) -> Scenario
     }
     9 | 10 => :flush(rng.below(queues.size))
     11 => :cancel(rng.below(scripts.size))
-    12 => :set_memory(if rng.below(2) == 0 { :available } else { :exhausted })
+    12 => :set_memory(random_memory(edit rng))
     13..=16 => :step(rng.below(pace))
     17 => :renew(rng.below(scripts.size))
     18..=20 => :advance(rng.below(pace))
@@ -53,6 +53,58 @@ pub fn Scenario.new(seed: u64, has_deadlines: Bool, has_moves: Bool) -> Scenario
   })
 
   Scenario { idle_timeout: rng.below(12), queues, scripts, intervals, commands }
+}
+
+// A workload in which runs are often left ready to start while later work has the CPU. Items 0 and
+// 1 are blockers, whose second runs hold up ordered queues until they're canceled or moved.
+pub fn Scenario.turbulent(seed: u64) -> Scenario {
+  var rng = random.new(seed)
+  queues: List<QueuePlan> = [
+    QueuePlan { concurrency: :ordered, is_urgent: false },
+    QueuePlan { concurrency: :ordered, is_urgent: true },
+    QueuePlan { concurrency: :concurrent, is_urgent: false },
+    random_queue(edit rng),
+  ]
+
+  scripts: List<List<Step>> = List.filled_by(10, at => match at {
+    0 | 1 => [Step.sleep(rng.below(40) * 1us)]
+    2..=7 => [Step.sleep(rng.below(16) * 1us)] + random_script(edit rng)
+    else => [Step.compute(rng.below(24) * 1us)] + random_script(edit rng)
+  })
+
+  var commands = List<Command>()
+  for _ in 0..6 { commands.append(turbulent_round(edit rng)) }
+  intervals: List<Duration?> = List.filled(scripts.size, none)
+  Scenario { idle_timeout: rng.below(4), queues, scripts, intervals, commands }
+}
+
+// Starts the blockers, perhaps on the rescuer, and submits every item behind them. Then it
+// disturbs the pool at random, and gives it time to catch up.
+fn turbulent_round(edit rng: Rng) -> List<Command> {
+  var commands: List<Command> = [:set_memory(random_memory(edit rng))]
+  for blocker in 0..2 { commands.push(:ask(:submit, blocker, 1 + rng.below(2))) }
+  commands.push(:advance(0))
+  if rng.below(4) > 0 { commands.push(:set_memory(:available)) }
+  for item in 0..10 {
+    queue = if item < 4 { rng.below(2) } else { 2 + rng.below(2) }
+    commands.push(:ask(:submit, item, queue))
+    if rng.below(5) == 0 { commands.push(:flush(queue)) }
+  }
+
+  for _ in 0..12 {
+    (blocker, item, queue) = (rng.below(2), rng.below(10), rng.below(4))
+    commands.push(match rng.below(12) {
+      0 => :ask(random_request(edit rng), item, queue)
+      1 | 2 => :cancel(blocker)
+      3 | 4 => :move(blocker, queue)
+      5 => :set_memory(random_memory(edit rng))
+      6 | 7 => :step(rng.below(6))
+      else => :advance(rng.below(9))
+    })
+  }
+
+  commands.extend([:set_memory(:available), :advance(rng.below(200))])
+  commands
 }
 
 pub fn Scenario.rig(self) -> Rig {
@@ -95,6 +147,10 @@ fn random_script(edit rng: Rng) -> List<Step> {
   List.filled_by(rng.below(5), _ => {
     if rng.below(2) == 0 { Step.compute(rng.below(4) * 1us) } else { :sleep(rng.below(9) * 1us) }
   })
+}
+
+fn random_memory(edit rng: Rng) -> Memory {
+  if rng.below(2) == 0 { :available } else { :exhausted }
 }
 
 fn random_interval(edit rng: Rng) -> Duration? {
