@@ -2,7 +2,7 @@
 // shortages of memory meet. The events are the pool's, and the model says which runs are awake or
 // ready. A job is earlier than another if its position in the model is lower.
 
-import workpools { Event }
+import workpools { Event, Ticket }
 import ./model { Model, Pair }
 import ./scenario { Command, Rig, Scenario }
 
@@ -137,4 +137,52 @@ test "the turbulent workloads reach each kind of wait" {
   }
 
   expect seen.has((:shortage, :rescued)) and seen.has((:shortage, :rescued_with_memory))
+}
+
+// When the jobs before `end` that a ticket waits for would be over, with no later jobs at all, and
+// if a ready run could always take the CPU from a later one.
+fn time_without_waits(take model: Model, rig: Rig, jobs: [Size], end: Size) -> Int {
+  model.jobs.truncate(end)
+  model.alarms.clear()
+  while jobs.any(at => model.jobs[at].phase != :over) {
+    if model.holder is some(holder) and (holder >= end or has_wait(model, end)) {
+      model.holder = none
+    }
+
+    model.has_blocked = true
+    expect model.next_event(model.time + 1000, rig) is not none
+  }
+
+  model.time
+}
+
+// With memory available from now on, a ticket is done on time unless an earlier run has to wait.
+// Then it's late by no more than the waits, and what earlier runs compute once the first has begun.
+fn check_lateness(take pair: Pair, ticket: Ticket, jobs: [Size]) {
+  pair.obey(:set_memory(:available))
+  end = (jobs.last() else panic("the ticket isn't done")) + 1
+  on_time = time_without_waits(pair.model, pair.rig, jobs, end)
+  var has_waited = false, allowance = 0
+  while not pair.rig.pool.is_done(ticket) {
+    (since, is_waiting) = (pair.model.time, has_wait(pair.model, end))
+    has_waited = has_waited or is_waiting
+    is_allowed = is_waiting or (has_waited and pair.model.holder is some(holder) and holder < end)
+    expect pair.step(since + 1000) is not none
+    if is_allowed { allowance += pair.model.time - since }
+  }
+
+  time = pair.rig.pool.now().micros()
+  expect if has_waited { time <= on_time + allowance } else { time == on_time }
+}
+
+test "a flush is late only by the waits, and by the computing of earlier runs" (seed: u64) {
+  scenario = Scenario.turbulent(seed)
+  var pair = Pair { rig: scenario.rig(), model: Model { scenario } }
+  for command in scenario.commands {
+    pair.obey(command)
+    pair.tickets.retain(((ticket, _)) => not pair.rig.pool.is_done(ticket))
+    if command is :cancel(_) | :move(_, _) | :set_memory(:available) {
+      for (ticket, jobs) in pair.tickets { check_lateness(pair, ticket, jobs) }
+    }
+  }
 }
