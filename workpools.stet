@@ -465,6 +465,18 @@ pub fn Pool.next_event(edit self, until: Duration? = none) -> Event? {
       and @scheduler.time == old @scheduler.time
   }
 
+  // While there's memory, a sleep, or a finish on any worker but the rescuer, ends a ready run's
+  // wait for later work. No other call can stop a handover, since none touches the CPU or the
+  // workers.
+  claim if begins_handover(result) { @scheduler.is_handing_over() }
+  claim if (old @scheduler).is_handing_over()
+      and @scheduler.memory == :available
+      and any at in 0..@scheduler.items.size {
+        (old @scheduler).is_startable(at) or (old @scheduler).is_awake(at)
+      } {
+    hands_over(result, old @scheduler, @scheduler)
+  }
+
   claim if result is none {
     @scheduler.wastes_no_time() and @scheduler.is_quiet_until(until?.micros() else end_of_time)
   }

@@ -122,6 +122,7 @@ fn Scheduler.act(edit self) -> Event? {
   claim accounts_for_deadlines(result, old self, self)
   claim @records_finish(result, old @items)
   claim @cpu == cpu_after(result, old @cpu)
+  claim if begins_handover(result) { @is_handing_over() }
   claim if result is some(:started(run)) { (old self).is_right_worker(run) }
   claim if not (old self).wastes_no_time() { (old self).takes_up_work(result) }
   claim @passes_over_none_awake(result)
@@ -188,6 +189,7 @@ fn Scheduler.take_steps(edit self, holder: Member) -> Event? {
   claim keeps_queues(old @queues, @queues)
   claim @records_finish(result, old @items)
   claim @cpu == cpu_after(result, old @cpu)
+  claim if begins_handover(result) { @is_handing_over() }
   claim if result is none { is_lull(old @items, @items) }
 
   while @running(holder).compute_left == 0 {
@@ -218,6 +220,7 @@ fn Scheduler.finish(edit self, index: Member) -> Run {
   claim keeps_queues(old @queues, @queues)
   claim accounts_for_deadlines(:finished(result), old self, self)
   claim @records_finish(:finished(result), old @items) and result.item.index == index
+  claim if result.worker != :rescuer { @is_handing_over() }
 
   run = @run_of(index)
   submission = @running(index).submission

@@ -460,6 +460,36 @@ spec fn Scheduler.takes_up_work(self, event: Event?) -> Bool {
   }
 }
 
+// The CPU is free, and a run that's ready wouldn't lack a worker while there's memory.
+spec fn Scheduler.is_handing_over(self) -> Bool {
+  @cpu == :blocked or (@cpu == :free and @workers.idle_count() > 0)
+}
+
+spec fn begins_handover(event: Event?) -> Bool {
+  event is some(:slept(_)) or (event is some(:finished(run)) and run.worker != :rescuer)
+}
+
+// No run that's awake or ready to start was submitted before this one, whatever workers there are.
+spec fn Scheduler.is_first_in_turn(self, number: Int) -> Bool {
+  every at in 0..@items.size {
+    (if @is_startable(at) { number <= @pending_number(at) })
+      and if @is_awake(at) { number <= @running_number(at) }
+  }
+}
+
+// The event gives the CPU to the earliest run that's awake or ready. Only an expiry or a new worker
+// can come first, and then the handover goes on. No time passes.
+spec fn hands_over(event: Event?, before: Scheduler, after: Scheduler) -> Bool {
+  after.time == before.time and match event {
+    some(:started(run)) => before.is_startable(run.item.index)
+      and before.is_first_in_turn(before.pending_number(run.item.index))
+    some(:resumed(run)) => before.is_awake(run.item.index)
+      and before.is_first_in_turn(before.running_number(run.item.index))
+    some(:expired(_, _)) | some(:worker_added(_)) => after.is_handing_over()
+    else => false
+  }
+}
+
 // If the event gave a run the CPU, no earlier run is awake, even one that has only just woken.
 spec fn Scheduler.passes_over_none_awake(self, event: Event?) -> Bool {
   match event {
