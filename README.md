@@ -47,7 +47,16 @@ if pool.move(write_pages, urgent) {  // Now the rescuer can take it.
 }
 ```
 
-**Move first, and then flush.** A run that a flush is waiting for can't be moved, since the flush would have to either let it go or wait behind later work. That's so even if you've thrown the ticket away.
+**Move first, and then flush.** A run that a flush is waiting for can't be moved, even to rescue it, since the flush would have to either let it go or wait behind later work. That's so even if you've thrown the ticket away.
+
+## How later work can delay a flush
+There are two ways, so allow for both in a timeout.
+
+**It can keep the CPU.** A cancellation, a move or a shortage of memory can leave a run ready to start while later work has the CPU. Until it starts, any later run that's under way may compute, and so may urgent runs that the rescuer starts. While memory is available, the earliest run that's awake or ready gets the CPU as soon as any run sleeps, or finishes on a worker other than the rescuer. A flush can be late by that wait, and by the computing of earlier runs that the wait put off.
+
+A long job can end that wait by sleeping, even for no time at all, so long as memory is available. A wait can also bring an earlier run forward, so that it computes before the flush is done and not after. So allow for all the computing of earlier runs, on any queue.
+
+**It can take a worker while memory is out,** even the rescuer. It keeps the worker through its sleeps, and a flush whose run needs that worker can wait that long.
 
 ## The calls
 | Call | What it does |
@@ -69,7 +78,7 @@ if pool.move(write_pages, urgent) {  // Now the rescuer can take it.
 | `set_memory(memory)` | Says whether memory is `:available` or `:exhausted`. While it's exhausted, no worker can be added. |
 | `now()`, `is_pending(item)`, `is_running(item)`, `worker_count()`, `idle_worker_count()` | Read the pool's state. |
 
-Nothing runs except in `wait`, `advance` and `next_event`, and the same calls always give the same events. Expiries come before the other events of their instant, in the order their deadlines were last set. The CPU goes to the earliest submission that can use it, so a worker that wakes takes it from a later one. Later work can delay a flush only after a cancellation or a shortage of memory. NOTES.md lists those cases, and the finer rules.
+Nothing runs except in `wait`, `advance` and `next_event`, and the same calls always give the same events. Expiries come before the other events of their instant, in the order their deadlines were last set. The CPU goes to the earliest submission that can use it, so a worker that wakes takes it from a later one. NOTES.md has the finer rules.
 
 `submit`, `flush` and `is_done` take constant time (amortized for `flush`), unless `submit` drops a deadline. Setting or dropping a deadline, a move, a cancellation or an event takes logarithmic time at worst, amortized. In test/scale.stet, submitting and running an item takes about 50 to 100 ns, or about 2 µs with a million workers asleep for random times. With a million armed, arming, re-arming and then canceling or running one takes about 1 µs. With a million pending, a move at random takes up to about 1 µs.
 
@@ -103,7 +112,7 @@ The claims are in workpools.stet, and the terms that they use are in core/terms.
 - The lines in which runs and deadlines wait lose none of them, and give out the earliest first.
 
 **Flushes and cancellations**
-- A flush's ticket is done exactly when every run that its queue had at the flush has finished, or was canceled before it started. That follows from several claims together. How soon it happens, and whether later work can delay it, is only tested.
+- A flush's ticket is done exactly when every run that its queue had at the flush has finished, or was canceled before it started. That follows from several claims together. How soon it happens, and how much later work can delay it, is only tested.
 - `cancel` drops the item's deadline or pending run, and no other, and says which it had. Its ticket is done at once if the item isn't running. Otherwise `submit`, `arm` and `rearm` refuse the item until its run finishes, and after the call in which the ticket becomes done, the item isn't armed, pending or running.
 - A ticket that's done stays done, even if its item is submitted again or removed.
 - `wait` changes nothing if its ticket is done already. Otherwise it returns as the last run that it waits for finishes, with no later event and no more time passed.
@@ -112,6 +121,7 @@ The claims are in workpools.stet, and the terms that they use are in core/terms.
 - The clock never goes back. `advance` moves it by exactly its span, up to the clock's end, and leaves no run's work or deadline overdue. `next_event` never takes it past `until`, and stops it there if nothing happens.
 - No run is left out. If `next_event` is called while the CPU is free and a run could use it, no time passes. After any expiries, it gives the CPU to the earliest run that has a worker or can get one, or else adds a worker.
 - A run never gets the CPU while an earlier one is awake.
+- While memory is available, when a run sleeps, or finishes on any worker but the rescuer, the earliest run that's awake or ready to start gets the CPU next. If there is one, no time passes, and only expiries or a new worker can come first.
 - `next_event`, `wait` and `advance` always come to an end, since the events run out unless more is submitted or armed. While an item repeats, that may be only because the clock ends. If they've run out and nothing is running, nothing is pending. `wait` fails only if a run in progress is due to compute or sleep past the end of the clock.
 - If memory is exhausted and every worker is asleep, a free rescuer starts an urgent run at once, after any expiries. The run must have its turn, and not be waiting for its item's previous run.
 - The rescuer takes only urgent runs, one at a time, and only when no worker is idle or can be added.
@@ -124,13 +134,15 @@ The claims are in workpools.stet, and the terms that they use are in core/terms.
 - That a run takes each of its steps, and when each thing happens.
 - That a worker that wakes takes the CPU from a later submission, and that later submissions don't delay a flush at all, if memory has never run out and, after the flush, nothing is canceled and no earlier run is moved. If every queue is urgent, memory need only be back by the time of the flush.
 - That no move leaves a flushed run waiting for the CPU while later work computes, in a pool that has had no cancellation or shortage of memory.
+- That only a cancellation, a move or a shortage of memory leaves a run ready to start while later work has the CPU, and that only the rescuer starts later work meanwhile.
+- That while memory is available, a flush is late by no more than those waits and the computing of earlier runs, and not at all if no earlier run has to wait. Late means later than if the earliest run that's awake or ready always had the CPU.
 - Which reason a refusal gives.
 - Which idle worker gets a run, and that idle workers retire.
 - That a run's later events name the same worker and queue as its start did.
 - That correct use never panics.
 - How long the calls take.
 
-Random workloads are compared, event for event, with a plain version in tests/model.tests, and tests/rules.tests watches them for each broken rule.
+Random workloads are compared, event for event, with a plain version in tests/model.tests, and tests/rules.tests watches them for each broken rule. tests/waits.tests checks the delays, in workloads where cancellations, moves and shortages meet.
 
 ## What's checked at run time
 A negative span or delay, an interval that isn't positive, a limit below 1 or a removed item's handle is a panic. So is an item past the 4,294,967,295th at once. Indexes and sums are checked wherever the compiler can't prove them safe. Nothing ties a handle or a ticket to its pool, so use each only with the pool that it came from. Another pool may silently act on the wrong item.

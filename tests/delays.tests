@@ -47,6 +47,10 @@ test "a long job ends the wait by sleeping" {
     after_cancellation([:sleep(11ms), :compute(5ms), :sleep(1ms), :compute(1h)], [:compute(1h)])
   expect stage.story(until: 16ms) == ["11 c resumes", "16 c sleeps", "16 b starts on 4"]
   expect stage.time_done() == 17ms
+
+  // Even a sleep of no length will do.
+  brief: List<Step> = [:sleep(11ms), :compute(5ms), :sleep(0s), :compute(1h)]
+  expect after_cancellation(brief, [:compute(1h)]).time_done() == 17ms
 }
 
 // At 10 ms, with memory back, the rescuer finishes a. That leaves a's second run ready to start, on
