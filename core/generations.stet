@@ -11,6 +11,9 @@ pub type Generations { oldest: Generation = 0, closed: Deque<Size> = Deque(), op
   claim @closed.size == 0 or @closed[0] > 0
   claim every method { @drained_to() >= (old self).drained_to() }
 
+  // It never has more than two counts for each of the most runs that it has had at once.
+  claim every method { @closed.size <= max(old @closed.size, 2 * @run_count()) }
+
 pub fn Generations.new() -> Generations {
   claim every generation: Generation { result.runs_in(generation) == 0 }
 
@@ -84,6 +87,8 @@ pub fn Generations.has_drained(self, boundary: Generation) -> Bool {
 pub spec fn Generations.current(self) -> Int { @oldest + @closed.size }
 
 pub spec fn Generations.drained_to(self) -> Int { @oldest }
+
+spec fn Generations.run_count(self) -> Int { @open + @closed.into_list().sum() }
 
 pub spec fn Generations.runs_in(self, generation: Int) -> Int {
   if generation == @current() { return @open }
