@@ -1,4 +1,4 @@
-import workpools { OutOfTime, Pool }
+import workpools { OutOfTime, Pool, Ticket }
 
 test "a flush of an empty queue is done at once" {
   var pool = Pool.new()
@@ -87,4 +87,51 @@ test "waiting fails if the work would outlast the clock" {
 
   pool.advance(forever)
   expect pool.now() == forever and not pool.is_done(flush)
+}
+
+// When each ticket becomes done, in milliseconds.
+fn times_done(pool: Pool, tickets: [Ticket]) -> List<Int> {
+  tickets.map(ticket => {
+    var trial = copy pool
+    trial.wait(ticket)
+    trial.now().ms()
+  })
+}
+
+fn times_across_finished_runs(first_sleep: Duration) -> List<Int> {
+  var pool = Pool.new(), flushes = List<Ticket>()
+  queue = pool.add_queue(:concurrent)
+  brief = pool.add_item([:compute(1ms)])
+  for span in [first_sleep, 200ms] {
+    for item in [pool.add_item([:sleep(span)]), brief] {
+      pool.submit(item, queue)
+      flushes.push(pool.flush(queue))
+    }
+
+    pool.advance(2ms)
+  }
+
+  expect flushes.all(flush => not pool.is_done(flush))
+  times_done(pool, flushes)
+}
+
+test "a flush whose own run has finished still waits for the older ones, and for no newer one" {
+  expect times_across_finished_runs(100ms) == [100, 100, 202, 202]
+  expect times_across_finished_runs(300ms) == [300, 300, 300, 300]
+}
+
+test "a flush whose own run was canceled still waits for the older one, and later ones stay put" {
+  var pool = Pool.new()
+  (p, q) = (pool.add_queue(:ordered), pool.add_queue(:ordered))
+  sleeper = pool.add_item([:sleep(100ms)])
+  items = List.filled_by(3, _ => pool.add_item([:compute(1ms)]))
+  flushes = [sleeper, items[0], items[1]].map(item => {
+    pool.submit(item, p)
+    pool.flush(p)
+  })
+
+  pool.submit(items[2], p)
+  _ = pool.cancel(items[0])
+  expect not pool.move(items[1], q) and pool.move(items[2], q)
+  expect times_done(pool, flushes) == [100, 100, 101]
 }
