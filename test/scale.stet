@@ -1,6 +1,7 @@
 // Puts a million runs through each kind of load, checks the outcome, and prints how long each took.
 // Anything that scanned the items, in a flush or elsewhere, would take hours here.
 
+import bytes
 import random
 import workpools { Concurrency, Item, Pool, Step }
 
@@ -12,10 +13,10 @@ fn confirm(is_true: Bool, expected: Str) {
   if not is_true { fail WrongOutcome { expected } }
 }
 
-fn timed<E>(name: Str, load: fn() fails E) fails E {
+fn timed<E>(name: Str, load: fn() fails E, runs: Size = run_count) fails E {
   start = Clock.monotonic()
   load()
-  nanoseconds = (Clock.monotonic() - start).micros() * 1000 / run_count
+  nanoseconds = (Clock.monotonic() - start).micros() * 1000 / runs
   Console.print("{name.pad_end(44)}{nanoseconds} ns a run")
 }
 
@@ -76,6 +77,62 @@ fn flush_after_each() {
       pool.wait(flush)
       confirm(pool.now() == (at + 1) * 1us, "each flush to end with its own item")
     }
+  })
+}
+
+// Flushes 20 million times, and throws the tickets away, behind runs that sleep for a day.
+fn watchdog(name: Str, stuck_count: Size) {
+  var pool = Pool.new()
+  queue = pool.add_queue(:concurrent)
+  kept = List.filled_by(stuck_count, _ => {
+    pool.submit(pool.add_item([:sleep(24h)]), queue)
+    pool.flush(queue)
+  })
+
+  item = pool.add_item([:compute(1ms)])
+  pool.advance(0s)
+  size_before = size_of(pool)
+  timed(name, () => {
+    for _ in 0..20 * run_count {
+      pool.submit(item, queue)
+      _ = pool.flush(queue)
+      pool.advance(1ms)
+    }
+  }, runs: 20 * run_count)
+
+  confirm(size_of(pool) <= size_before + 100 * (stuck_count + 1), "the flushes to take no memory")
+  flushes = kept + [pool.flush(queue)]
+  pool.advance(24h - 1us - pool.now())
+  confirm(not flushes.any(flush => pool.is_done(flush)), "every flush to wait for a sleeper")
+  pool.advance(1us)
+  confirm(flushes.all(flush => pool.is_done(flush)), "every flush to be done at a day")
+}
+
+fn size_of(pool: Pool) -> Int { bytes.memory_size(pool) else panic("a pool is plain data") }
+
+// Cancels a million flushed runs at random, with a gap in the generations after each.
+fn cancel_between_sweeps() {
+  var pool = Pool.new(), rng = random.new(6)
+  queue = pool.add_queue(:ordered)
+  var items = List.filled_by(run_count, _ => pool.add_item([]))
+  brief = pool.add_item([])
+  timed("flushed with gaps, and canceled at random", () => {
+    for item in items {
+      for next in [item, brief, brief] {
+        pool.submit(next, queue)
+        _ = pool.flush(queue)
+        _ = pool.cancel(brief)
+      }
+    }
+
+    flush = pool.flush(queue)
+    rng.shuffle(edit items)
+    for item in items {
+      confirm(not pool.is_done(flush), "the flush to wait for the last run")
+      _ = pool.cancel(item)
+    }
+
+    confirm(pool.is_done(flush), "the flush to be done once all are canceled")
   })
 }
 
@@ -174,6 +231,9 @@ fn main() {
   in_batches("sleeping, in order", :ordered, run_count, [:compute(1us), :sleep(1us)], 2s, 1)
   scattered_sleepers()
   flush_after_each()
+  watchdog("flushed, behind one stuck run", 1)
+  watchdog("flushed, behind a million stuck runs", run_count)
+  cancel_between_sweeps()
   cancel_at_random()
   move_at_random("moved twice, between ordered queues", :ordered)
   move_at_random("moved twice, between concurrent queues", :concurrent)
