@@ -18,6 +18,8 @@
 10. An item has one deadline at most, and is never both armed and pending.
 11. A run that's moved, however often, still runs exactly once unless it's canceled.
 12. A move that answers false changes nothing.
+13. While memory is available, when a run sleeps, or finishes on any worker but the rescuer, the earliest run that's awake or ready to start gets the CPU next.
+14. What a queue keeps for its flushes grows with the most runs that it has had unfinished at once, and not with the number of flushes.
 
 ## Other rules
 - A flush covers one queue, as in Linux.

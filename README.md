@@ -80,7 +80,9 @@ A long job can end that wait by sleeping, even for no time at all, so long as me
 
 Nothing runs except in `wait`, `advance` and `next_event`, and the same calls always give the same events. Expiries come before the other events of their instant, in the order their deadlines were last set. The CPU goes to the earliest submission that can use it, so a worker that wakes takes it from a later one. NOTES.md has the finer rules.
 
-`submit`, `flush` and `is_done` take constant time (amortized for `flush`), unless `submit` drops a deadline. Setting or dropping a deadline, a move, a cancellation or an event takes logarithmic time at worst, amortized. In test/scale.stet, submitting and running an item takes about 50 to 100 ns, or about 2 µs with a million workers asleep for random times. With a million armed, arming, re-arming and then canceling or running one takes about 1 µs. With a million pending, a move at random takes up to about 1 µs.
+`submit`, `flush` and `is_done` take constant time (amortized for `flush`), unless `submit` drops a deadline. Setting or dropping a deadline, a move, a cancellation or an event takes logarithmic time at worst, amortized. In test/scale.stet, submitting and running an item takes about 50 to 100 ns, or about 2 µs with a million workers asleep for random times. With a million armed, arming, re-arming and then canceling or running one takes about 1 µs. With a million pending, a move at random takes up to about 1 µs, and a cancellation up to about 3 µs if each has a flush of its own.
+
+What a queue keeps for its flushes grows with the most runs that it has had unfinished at once, and not with the number of flushes, however many old runs are stuck. Tickets are plain values, so keep or throw away as many as you like.
 
 ## What's proved
 The claims are in workpools.stet, and the terms that they use are in core/terms.stet.
@@ -113,6 +115,7 @@ The claims are in workpools.stet, and the terms that they use are in core/terms.
 
 **Flushes and cancellations**
 - A flush's ticket is done exactly when every run that its queue had at the flush has finished, or was canceled before it started. That follows from several claims together. How soon it happens, and how much later work can delay it, is only tested.
+- For its flushes, a queue keeps no more than two counts for each of the most runs that it has had unfinished at once. How many bytes the pool takes is only tested.
 - `cancel` drops the item's deadline or pending run, and no other, and says which it had. Its ticket is done at once if the item isn't running. Otherwise `submit`, `arm` and `rearm` refuse the item until its run finishes, and after the call in which the ticket becomes done, the item isn't armed, pending or running.
 - A ticket that's done stays done, even if its item is submitted again or removed.
 - `wait` changes nothing if its ticket is done already. Otherwise it returns as the last run that it waits for finishes, with no later event and no more time passed.
@@ -145,4 +148,4 @@ The claims are in workpools.stet, and the terms that they use are in core/terms.
 Random workloads are compared, event for event, with a plain version in tests/model.tests, and tests/rules.tests watches them for each broken rule. tests/waits.tests checks the delays, in workloads where cancellations, moves and shortages meet.
 
 ## What's checked at run time
-A negative span or delay, an interval that isn't positive, a limit below 1 or a removed item's handle is a panic. So is an item past the 4,294,967,295th at once. Indexes and sums are checked wherever the compiler can't prove them safe. Nothing ties a handle or a ticket to its pool, so use each only with the pool that it came from. Another pool may silently act on the wrong item.
+A negative span or delay, an interval that isn't positive, a limit below 1 or a removed item's handle is a panic. So is an item past the 4,294,967,295th at once. Indexes and sums are checked wherever the compiler can't prove them safe. When a flushed run finishes or is canceled, the search for its count is checked to have found the right one. Nothing ties a handle or a ticket to its pool, so use each only with the pool that it came from. Another pool may silently act on the wrong item.
