@@ -50,9 +50,9 @@ if pool.move(write_pages, urgent) {  // Now the rescuer can take it.
 **Move first, and then flush.** A run that a flush is waiting for can't be moved, even to rescue it, since the flush would have to either let it go or wait behind later work. That's so even if you've thrown the ticket away.
 
 ## How later work can delay a flush
-There are two ways, so allow for both in a timeout.
+The pool doesn't add a worker early, or hold later work back, to hasten a flush. So there are two ways, and a timeout should allow for both.
 
-**It can keep the CPU.** A cancellation, a move or a shortage of memory can leave a run ready to start while later work has the CPU. Until it starts, any later run that's under way may compute, and so may urgent runs that the rescuer starts. While memory is available, the earliest run that's awake or ready gets the CPU as soon as any run sleeps, or finishes on a worker other than the rescuer. A flush can be late by that wait, and by the computing of earlier runs that the wait put off.
+**It can keep the CPU.** A cancellation, a move or a shortage of memory can leave a run ready to start while later work has the CPU. Until it starts, any later run that's under way may compute, and so may urgent runs that the rescuer starts. While memory is available, the earliest run that's awake or ready gets the CPU as soon as any run sleeps, or finishes on a worker other than the rescuer. A flush can be late by that wait, and by the computing of earlier runs that the wait put off or brought forward.
 
 A long job can end that wait by sleeping, even for no time at all, so long as memory is available. A wait can also bring an earlier run forward, so that it computes before the flush is done and not after. So allow for all the computing of earlier runs, on any queue.
 
