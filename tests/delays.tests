@@ -1,32 +1,29 @@
 // How later work can hold up a flush, by keeping the CPU from a run that's ready to start.
 
 import workpools { Item, Pool, Step, Ticket }
-import ./helpers { story }
+import ./helpers { story, time_done }
 
 // A flush, and the items that the test names a, b, c and so on.
 type Stage { pool: Pool, flush: Ticket, items: List<Item> }
 
 fn Stage.story(edit self, until: Duration) -> List<Text> {
-  story(edit @pool, @items, until).filter(line => not line.contains("worker"))
+  story(edit @pool, @items, until: until, detail: :runs)
 }
 
-fn Stage.time_done(take self) -> Duration {
-  @pool.wait(@flush)
-  @pool.now()
-}
+fn Stage.time_done(self) -> Duration { time_done(@pool, @flush) }
 
 // At 10 ms, canceling a's second run leaves b ready to start. b is flushed, and c and d are later.
 fn after_cancellation(sleeper: [Step], computer: [Step]) -> Stage {
   var pool = Pool.new()
-  (p, c) = (pool.add_queue(:ordered), pool.add_queue(:concurrent))
+  (ordered, concurrent) = (pool.add_queue(:ordered), pool.add_queue(:concurrent))
   (a, b) = (pool.add_item([:sleep(2h)]), pool.add_item([:compute(1ms)]))
-  pool.submit(a, c)
+  pool.submit(a, concurrent)
   pool.advance(0s)
-  for item in [a, b] { pool.submit(item, p) }
-  flush = pool.flush(p)
+  for item in [a, b] { pool.submit(item, ordered) }
+  flush = pool.flush(ordered)
 
   later = [pool.add_item(sleeper), pool.add_item(computer)]
-  for item in later { pool.submit(item, c) }
+  for item in later { pool.submit(item, concurrent) }
   pool.advance(10ms)
   _ = pool.cancel(a)
   Stage { pool, flush, items: [a, b, later[0], later[1]] }
@@ -55,21 +52,21 @@ test "a long job ends the wait by sleeping" {
 
 // At 10 ms, with memory back, the rescuer finishes a. That leaves a's second run ready to start, on
 // an ordinary queue that's flushed. b and c are later, and b is urgent.
-fn after_shortage(urgent: [Step], computer: [Step]) -> Stage {
+fn after_shortage(urgent_job: [Step], computer: [Step]) -> Stage {
   var pool = Pool.new()
-  (p, q) = (pool.add_queue(:ordered), pool.add_queue(:ordered, is_urgent: true))
-  c = pool.add_queue(:concurrent)
+  (ordered, urgent) = (pool.add_queue(:ordered), pool.add_queue(:ordered, is_urgent: true))
+  concurrent = pool.add_queue(:concurrent)
   pool.set_memory(:exhausted)
-  pool.submit(pool.add_item([:sleep(1ms)]), c)
-  items = [pool.add_item([:sleep(10ms)]), pool.add_item(urgent), pool.add_item(computer)]
-  pool.submit(items[0], q)
+  pool.submit(pool.add_item([:sleep(1ms)]), concurrent)
+  items = [pool.add_item([:sleep(10ms)]), pool.add_item(urgent_job), pool.add_item(computer)]
+  pool.submit(items[0], urgent)
   pool.advance(2ms)
   pool.set_memory(:available)
-  pool.submit(items[0], p)
-  flush = pool.flush(p)
+  pool.submit(items[0], ordered)
+  flush = pool.flush(ordered)
 
-  pool.submit(items[1], q)
-  pool.submit(items[2], c)
+  pool.submit(items[1], urgent)
+  pool.submit(items[2], concurrent)
   Stage { pool, flush, items }
 }
 
@@ -87,18 +84,19 @@ test "a later urgent run that sleeps on the rescuer ends the wait" {
 // At 10 ms, moving a's second run leaves b ready to start. The flush is of c alone.
 fn after_move(has_later_work: Bool) -> Stage {
   var pool = Pool.new()
-  (p, q, c) = (pool.add_queue(:ordered), pool.add_queue(:ordered), pool.add_queue(:concurrent))
+  (ordered, flushed) = (pool.add_queue(:ordered), pool.add_queue(:ordered))
+  concurrent = pool.add_queue(:concurrent)
   var items = [:sleep(1000ms), :compute(80ms), Step.sleep(100ms)].map(step => pool.add_item([step]))
-  pool.submit(items[0], c)
+  pool.submit(items[0], concurrent)
   pool.advance(0s)
-  for item in items[..2] { pool.submit(item, p) }
-  pool.submit(items[2], q)
-  flush = pool.flush(q)
+  for item in items[..2] { pool.submit(item, ordered) }
+  pool.submit(items[2], flushed)
+  flush = pool.flush(flushed)
 
   items.push(pool.add_item([:compute(99ms)]))
-  if has_later_work { pool.submit(items[3], c) }
+  if has_later_work { pool.submit(items[3], concurrent) }
   pool.advance(10ms)
-  expect pool.move(items[0], c)
+  expect pool.move(items[0], concurrent)
   Stage { pool, flush, items }
 }
 
@@ -113,7 +111,8 @@ test "after a move, a flush can be late by the computing that a wait put off" {
 // flush is of d alone. All three came before the flush.
 fn with_earlier_sleepers(has_later_work: Bool) -> Stage {
   var pool = Pool.new()
-  (p, q, c) = (pool.add_queue(:ordered), pool.add_queue(:ordered), pool.add_queue(:concurrent))
+  (ordered, flushed) = (pool.add_queue(:ordered), pool.add_queue(:ordered))
+  concurrent = pool.add_queue(:concurrent)
   items = [
     pool.add_item([:sleep(2h)]),
     pool.add_item([:compute(10ms)]),
@@ -121,12 +120,12 @@ fn with_earlier_sleepers(has_later_work: Bool) -> Stage {
     pool.add_item([:sleep(12ms), :compute(1ms)]),
   ]
 
-  pool.submit(items[0], c)
+  pool.submit(items[0], concurrent)
   pool.advance(0s)
-  for at, queue in [p, p, c, q] { pool.submit(items[at], queue) }
-  flush = pool.flush(q)
+  for at, queue in [ordered, ordered, concurrent, flushed] { pool.submit(items[at], queue) }
+  flush = pool.flush(flushed)
 
-  if has_later_work { pool.submit(pool.add_item([:compute(12ms)]), c) }
+  if has_later_work { pool.submit(pool.add_item([:compute(12ms)]), concurrent) }
   pool.advance(10ms)
   _ = pool.cancel(items[0])
   Stage { pool, flush, items }

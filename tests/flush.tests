@@ -1,4 +1,5 @@
 import workpools { OutOfTime, Pool, Ticket }
+import ./helpers { time_done }
 
 test "a flush of an empty queue is done at once" {
   var pool = Pool.new()
@@ -89,16 +90,7 @@ test "waiting fails if the work would outlast the clock" {
   expect pool.now() == forever and not pool.is_done(flush)
 }
 
-// When each ticket becomes done, in milliseconds.
-fn times_done(pool: Pool, tickets: [Ticket]) -> List<Int> {
-  tickets.map(ticket => {
-    var trial = copy pool
-    trial.wait(ticket)
-    trial.now().ms()
-  })
-}
-
-fn times_across_finished_runs(first_sleep: Duration) -> List<Int> {
+fn times_across_finished_runs(first_sleep: Duration) -> List<Duration> {
   var pool = Pool.new(), flushes = List<Ticket>()
   queue = pool.add_queue(:concurrent)
   brief = pool.add_item([:compute(1ms)])
@@ -112,12 +104,12 @@ fn times_across_finished_runs(first_sleep: Duration) -> List<Int> {
   }
 
   expect flushes.all(flush => not pool.is_done(flush))
-  times_done(pool, flushes)
+  flushes.map(flush => time_done(pool, flush))
 }
 
 test "a flush whose own run has finished still waits for the older ones, and for no newer one" {
-  expect times_across_finished_runs(100ms) == [100, 100, 202, 202]
-  expect times_across_finished_runs(300ms) == [300, 300, 300, 300]
+  expect times_across_finished_runs(100ms) == [100ms, 100ms, 202ms, 202ms]
+  expect times_across_finished_runs(300ms) == [300ms, 300ms, 300ms, 300ms]
 }
 
 test "a flush whose own run was canceled still waits for the older one, and later ones stay put" {
@@ -133,5 +125,5 @@ test "a flush whose own run was canceled still waits for the older one, and late
   pool.submit(items[2], p)
   _ = pool.cancel(items[0])
   expect not pool.move(items[1], q) and pool.move(items[2], q)
-  expect times_done(pool, flushes) == [100, 100, 101]
+  expect flushes.map(flush => time_done(pool, flush)) == [100ms, 100ms, 101ms]
 }

@@ -1,4 +1,4 @@
-import workpools { Event, Item, Pool, Queue }
+import workpools { Event, Item, Pool, Queue, Ticket }
 
 // The ways to ask for a run.
 pub type Request = submit | arm(Duration) | rearm(Duration)
@@ -11,24 +11,54 @@ pub fn ask(edit pool: Pool, request: Request, item: Item, queue: Queue) -> Bool 
   }
 }
 
+// How much a story tells. `runs` leaves out the workers that are added or retire, and `outline`
+// also leaves out the sleeping and resuming.
+pub type Detail = everything | runs | outline
+
+fn Detail.includes(self, event: Event) -> Bool {
+  match event {
+    :expired(_, _) | :started(_) | :finished(_) => true
+    :slept(_) | :resumed(_) => self != :outline
+    :worker_added(_) | :worker_retired(_) => self == :everything
+  }
+}
+
 // Runs a pool up to a time, and describes each event, as in "3 b starts on 2". That begins with the
-// time in milliseconds, and the items are named a, b, c and so on.
-pub fn story(edit pool: Pool, items: [Item], until: Duration = 1s) -> List<Text> {
+// time in milliseconds, and the items are named a, b, c and so on. If it's given queues, it names
+// them P and Q, as in "3 Q: b starts on 2".
+pub fn story(
+  edit pool: Pool,
+  items: [Item],
+  queues: [Queue] = [],
+  until: Duration = 1s,
+  detail: Detail = :everything,
+) -> List<Text> {
   var lines = List<Text>()
   while pool.next_event(until) is some(event) {
-    lines.push("{pool.now().ms()} {describe(event, items)}")
+    if detail.includes(event) {
+      lines.push("{pool.now().ms()} {queue_label(event, queues)}{describe(event, items)}")
+    }
   }
 
   lines
 }
 
-// The same, with just the expiries, starts and finishes.
 pub fn outline(edit pool: Pool, items: [Item], until: Duration = 1s) -> List<Text> {
-  story(edit pool, items, until)
-    .filter(line => ["expires", "starts", "finishes"].any(verb => line.contains(verb)))
+  story(edit pool, items, until: until, detail: :outline)
 }
 
-pub fn describe(event: Event, items: [Item]) -> Text {
+fn queue_label(event: Event, queues: [Queue]) -> Text {
+  if queues.is_empty() { return "" }
+  queue = match event {
+    :expired(_, to) => to
+    :started(run) | :slept(run) | :resumed(run) | :finished(run) => run.queue
+    :worker_added(_) | :worker_retired(_) => return ""
+  }
+
+  ["P: ", "Q: "][queues.find(queue) else panic("the test has named every queue")]
+}
+
+fn describe(event: Event, items: [Item]) -> Text {
   match event {
     :expired(item, _) => "{name(item, items)} expires"
     :started(run) => match run.worker {
@@ -45,4 +75,11 @@ pub fn describe(event: Event, items: [Item]) -> Text {
 
 fn name(item: Item, items: [Item]) -> Char {
   Char("abcdefgh".bytes[items.find(item) else panic("the test has named every item")])
+}
+
+// When a ticket would be done, if the pool got no more calls. The pool itself is left as it is.
+pub fn time_done(pool: Pool, ticket: Ticket) -> Duration {
+  var trial = copy pool
+  trial.wait(ticket)
+  trial.now()
 }

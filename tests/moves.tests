@@ -1,32 +1,7 @@
 import sim
 import tasks
-import workpools { Item, Pool, Queue }
-import ./helpers { describe }
-
-// Like `story`, but with each event's queue, as in "3 Q: b starts on 2". The queues are P and Q.
-fn story_by_queue(
-  edit pool: Pool,
-  items: [Item],
-  queues: [Queue],
-  until: Duration = 1s,
-) -> List<Text> {
-  var lines = List<Text>()
-  while pool.next_event(until) is some(event) {
-    label = match event {
-      :expired(_, queue) => label_of(queue, queues)
-      :started(run) | :slept(run) | :resumed(run) | :finished(run) => label_of(run.queue, queues)
-      else => ""
-    }
-
-    lines.push("{pool.now().ms()} {label}{describe(event, items)}")
-  }
-
-  lines
-}
-
-fn label_of(queue: Queue, queues: [Queue]) -> Text {
-  ["P: ", "Q: "][queues.find(queue) else panic("the test has named every queue")]
-}
+import workpools { Item, Pool }
+import ./helpers { story }
 
 fn add_computers(edit pool: Pool, count: Size) -> List<Item> {
   List.filled_by(count, _ => pool.add_item([:compute(2ms)]))
@@ -40,7 +15,7 @@ test "a run that's moved out of a jam goes ahead, and runs once" {
   pool.advance(5ms)
 
   expect pool.move(items[1], q) and pool.is_pending(items[1])
-  expect story_by_queue(edit pool, items, [p, q]) == [
+  expect story(edit pool, items, [p, q]) == [
     "5 worker 2 is added",
     "5 Q: b starts on 2",
     "7 Q: b finishes",
@@ -57,7 +32,7 @@ test "a moved run goes to the back of its new queue" {
   for item in items[1..] { pool.submit(item, q) }
 
   expect pool.move(items[0], q)
-  expect story_by_queue(edit pool, items, [p, q]) == [
+  expect story(edit pool, items, [p, q]) == [
     "0 Q: b starts on 1", "2 Q: b finishes", "2 Q: c starts on 1", "4 Q: c finishes",
     "4 Q: a starts on 1", "6 Q: a finishes",
   ]
@@ -72,7 +47,7 @@ test "a moved run gives its place to the next in line, and is pending on its new
   expect pool.move(items[0], q)
   expect pool.submit(items[0], p) fails :pending_elsewhere(queue) and queue == q
   expect not pool.submit(items[0], q)
-  expect story_by_queue(edit pool, items, [p, q])
+  expect story(edit pool, items, [p, q])
     == ["0 P: b starts on 1", "2 P: b finishes", "2 Q: a starts on 1", "4 Q: a finishes"]
 }
 
@@ -86,7 +61,7 @@ test "a run that's moved to an urgent queue is rescued, unless it's moved off ag
   expect pool.move(items[1], q)
 
   var other = copy pool
-  expect story_by_queue(edit pool, items, [p, q], until: 99ms)
+  expect story(edit pool, items, [p, q], until: 99ms)
     == ["5 Q: b starts on the rescuer", "7 Q: b finishes"]
   expect other.move(items[1], other.add_queue(:concurrent)) and other.next_event(99ms) is none
 }
@@ -101,9 +76,9 @@ test "there's nothing to move if an item is idle, armed, only running or already
 
   expect not pool.move(items[0], p)
   expect not pool.move(items[2], q) and pool.deadline(items[2]) == 10ms
-  expect story_by_queue(edit pool, items, [p, q], until: 1ms) == ["0 P: a starts on 1"]
+  expect story(edit pool, items, [p, q], until: 1ms) == ["0 P: a starts on 1"]
   expect not pool.move(items[0], q)
-  expect story_by_queue(edit pool, items, [p, q]) == [
+  expect story(edit pool, items, [p, q]) == [
     "2 P: a finishes",
     "2 P: b starts on 1",
     "4 P: b finishes",
@@ -121,7 +96,7 @@ test "a run in progress stays where it is, and the moved run waits for it" {
   pool.advance(1ms)
 
   expect pool.submit(item, p) and pool.move(item, q)
-  expect story_by_queue(edit pool, [item], [p, q]) == [
+  expect story(edit pool, [item], [p, q]) == [
     "10 P: a resumes",
     "10 P: a finishes",
     "10 Q: a starts on 1",
@@ -138,7 +113,7 @@ test "a moved item repeats on its new queue" {
   pool.submit(item, p)
 
   expect pool.move(item, q)
-  expect story_by_queue(edit pool, [item], [p, q], until: 20ms) == [
+  expect story(edit pool, [item], [p, q], until: 20ms) == [
     "0 Q: a starts on 1",
     "2 Q: a finishes",
     "12 Q: a expires",

@@ -2,7 +2,7 @@
 // nothing of how the pool chooses what to run.
 
 import workpools { Event, Item, Memory, Queue, Run, Step, Ticket, Worker }
-import ./helpers { Request, ask }
+import ./helpers { Request, ask, time_done }
 import ./scenario { Command, QueuePlan, Rig, Scenario }
 
 type Alarm { item: Item, queue: Queue, time: Duration }
@@ -248,14 +248,13 @@ test "urgent work gets done with no memory and no worker to spare" (seed: u64) {
 }
 
 // When a ticket becomes done, if the pool is given these commands in the meantime.
-fn time_done(take rig: Rig, ticket: Ticket, commands: [Command]) -> Duration {
+fn time_done_amid(take rig: Rig, ticket: Ticket, commands: [Command]) -> Duration {
   for command in commands {
     if rig.pool.is_done(ticket) { break }
     if obey(edit rig, command, ticket) is some(time) { return time }
   }
 
-  rig.pool.wait(ticket)
-  rig.pool.now()
+  time_done(rig.pool, ticket)
 }
 
 // When it becomes done if no more commands come, and the deadlines so far are called off.
@@ -264,7 +263,7 @@ fn time_done_alone(take rig: Rig, ticket: Ticket) -> Duration {
     if rig.pool.deadline(item) is not none { _ = rig.pool.cancel(item) }
   }
 
-  time_done(rig, ticket, [])
+  time_done(rig.pool, ticket)
 }
 
 // Flushes every queue, so that only later runs can be moved. Moving an earlier run off another
@@ -282,7 +281,7 @@ test "while there's memory, later submissions don't delay a flush at all" (seed:
     if command is :flush(queue) {
       ticket = rig.pool.flush(rig.queues[queue])
       later = scenario.commands[at..].filter(other => other is not :cancel(_))
-      expect time_done(with_runs_pinned(rig), ticket, later) == time_done_alone(rig, ticket)
+      expect time_done_amid(with_runs_pinned(rig), ticket, later) == time_done_alone(rig, ticket)
     }
   }
 }
@@ -302,7 +301,7 @@ test "once memory is back, later submissions don't delay a flush if all work is 
       recovered.pool.set_memory(:available)
       ticket = recovered.pool.flush(rig.queues[queue])
       later = scenario.commands[at..].filter(other => other is not :cancel(_))
-      expect time_done(with_runs_pinned(recovered), ticket, later)
+      expect time_done_amid(with_runs_pinned(recovered), ticket, later)
         == time_done_alone(recovered, ticket)
     }
   }
