@@ -29,6 +29,18 @@ pub data Scenario {
 // A pool that's set up for a scenario.
 pub data Rig { pool: Pool, items: List<Item>, queues: List<Queue> }
 
+// How often `Scenario.new` draws each kind of command, compared with the others.
+table Kind   | weight: Size {
+  ask        | 9
+  flush      | 2
+  cancel     | 1
+  set_memory | 1
+  step       | 4
+  renew      | 1
+  advance    | 3
+  move       | 4
+}
+
 pub fn Scenario.new(seed: u64, has_deadlines: Bool, has_moves: Bool) -> Scenario {
   var rng = random.new(seed)
   queues = List.filled_by(1 + rng.below(3), _ => random_queue(edit rng))
@@ -37,19 +49,21 @@ pub fn Scenario.new(seed: u64, has_deadlines: Bool, has_moves: Bool) -> Scenario
 
   // Some pools are swamped, and others are mostly idle.
   pace = 2 + rng.below(12)
-  kinds = if has_moves { 25 } else { 21 }
-  commands = List.filled_by(10 * kinds, _ => match rng.below(kinds) {
-    0..=8 => {
+  kinds = Kind.all
+    .filter(kind => has_moves or kind != :move)
+    .flat_map(kind => List.filled(kind.weight, kind))
+  commands = List.filled_by(10 * kinds.size, _ => match kinds[rng.below(kinds.size)] {
+    :ask => {
       request = if has_deadlines { random_request(edit rng) } else { :submit }
       Command.ask(request, rng.below(scripts.size), rng.below(queues.size))
     }
-    9 | 10 => :flush(rng.below(queues.size))
-    11 => :cancel(rng.below(scripts.size))
-    12 => :set_memory(random_memory(edit rng))
-    13..=16 => :step(rng.below(pace))
-    17 => :renew(rng.below(scripts.size))
-    18..=20 => :advance(rng.below(pace))
-    else => :move(rng.below(scripts.size), rng.below(queues.size))
+    :flush => :flush(rng.below(queues.size))
+    :cancel => :cancel(rng.below(scripts.size))
+    :set_memory => :set_memory(random_memory(edit rng))
+    :step => :step(rng.below(pace))
+    :renew => :renew(rng.below(scripts.size))
+    :advance => :advance(rng.below(pace))
+    :move => :move(rng.below(scripts.size), rng.below(queues.size))
   })
 
   Scenario { idle_timeout: rng.below(12), queues, scripts, intervals, commands }
