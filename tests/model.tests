@@ -268,7 +268,7 @@ pub fn Pair.obey(edit self, command: Command) {
     :renew(item) => {
       is_idle =
         @model.unfinished(job => job.item == item).is_empty() and @model.alarm_of(item) is none
-      expect @rig.renew(item, @model.scenario) == is_idle
+      expect @rig.renew(item) == is_idle
     }
     :set_memory(memory) => {
       @rig.pool.set_memory(memory)
@@ -295,10 +295,11 @@ test "a pool agrees with the plain version, event for event" (seed: u64) {
 
 // A cancellation can, by freeing a slot for a flushed run. A move frees slots too.
 test "no move leaves a flushed run waiting while later work computes" (seed: u64) {
-  scenario = Scenario.new(seed, has_deadlines: each(false, true), has_moves: true)
+  scenario =
+    Scenario.new(seed, has_deadlines: each(false, true), has_moves: true).with_steady_memory()
   var pair = Pair { rig: scenario.rig(), model: Model { scenario } }
   for command in scenario.commands {
-    if command is :cancel(_) | :set_memory(_) { continue }
+    if command is :cancel(_) { continue }
     pair.obey(command)
 
     var settled = copy pair.model

@@ -168,7 +168,7 @@ fn Watcher.obey(edit self, command: Command) {
       item = @rig.items[at]
       is_busy =
         @is_armed(item) or @is_owed(item) or @in_progress.any(((run, _)) => run.item == item)
-      expect @rig.renew(at, @scenario) != is_busy
+      expect @rig.renew(at) != is_busy
     }
     :set_memory(memory) => {
       pool.set_memory(memory)
@@ -204,42 +204,15 @@ test "no rule is broken, all the work gets done, and the pool shrinks to one wor
   expect watcher.cancellations.is_empty() and watcher.rig.pool.worker_count() == 1
 }
 
-// Gives a command to a pool. Returns when the ticket became done, if that was during this command.
-fn obey(edit rig: Rig, command: Command, ticket: Ticket? = none) -> Duration? {
-  edit pool = rig.pool
-  match command {
-    :ask(request, item, queue) => _ = ask(
-      edit pool,
-      request,
-      rig.items[item],
-      rig.queues[queue],
-    ) catch _ {
-      false
-    }
-    :move(item, queue) => _ = pool.move(rig.items[item], rig.queues[queue])
-    :flush(queue) => _ = pool.flush(rig.queues[queue])
-    :cancel(item) => _ = pool.cancel(rig.items[item])
-    :renew(_) | :set_memory(_) => {}
-    :step(span) | :advance(span) => {
-      until = pool.now() + span * 1us
-      while pool.next_event(until) is not none {
-        if ticket is some(awaited) and pool.is_done(awaited) { return pool.now() }
-        if command is :step(_) { break }
-      }
-    }
-  }
-
-  none
-}
-
 test "urgent work gets done with no memory and no worker to spare" (seed: u64) {
   scenario = Scenario.new(seed, has_deadlines: each(false, true), has_moves: each(false, true))
+    .with_steady_memory()
   var rig = scenario.rig()
   rig.pool.submit(rig.pool.add_item([:sleep(1h)]), rig.pool.add_queue(:concurrent))
   rig.pool.advance(0s)
   rig.pool.set_memory(:exhausted)
 
-  for command in scenario.commands { _ = obey(edit rig, command) }
+  for command in scenario.commands { rig.obey(command) }
   for at, plan in scenario.queues {
     if plan.is_urgent { rig.pool.wait(rig.pool.flush(rig.queues[at])) }
   }
@@ -251,7 +224,7 @@ test "urgent work gets done with no memory and no worker to spare" (seed: u64) {
 fn time_done_amid(take rig: Rig, ticket: Ticket, commands: [Command]) -> Duration {
   for command in commands {
     if rig.pool.is_done(ticket) { break }
-    if obey(edit rig, command, ticket) is some(time) { return time }
+    rig.obey(command, awaited: ticket)
   }
 
   time_done(rig.pool, ticket)
@@ -275,9 +248,10 @@ fn with_runs_pinned(take rig: Rig) -> Rig {
 
 test "while there's memory, later submissions don't delay a flush at all" (seed: u64) {
   scenario = Scenario.new(seed, has_deadlines: each(false, true), has_moves: each(false, true))
+    .with_steady_memory()
   var rig = scenario.rig()
   for at, command in scenario.commands {
-    _ = obey(edit rig, command)
+    rig.obey(command)
     if command is :flush(queue) {
       ticket = rig.pool.flush(rig.queues[queue])
       later = scenario.commands[at..].filter(other => other is not :cancel(_))
@@ -290,12 +264,13 @@ test "once memory is back, later submissions don't delay a flush if all work is 
   seed: u64,
 ) {
   mixed = Scenario.new(seed, has_deadlines: each(false, true), has_moves: each(false, true))
+    .with_steady_memory()
   queues = mixed.queues.map(plan => QueuePlan { ..plan, is_urgent: true })
   scenario = Scenario { ..mixed, queues }
   var rig = scenario.rig()
   rig.pool.set_memory(:exhausted)
   for at, command in scenario.commands {
-    _ = obey(edit rig, command)
+    rig.obey(command)
     if command is :flush(queue) {
       var recovered = copy rig
       recovered.pool.set_memory(:available)

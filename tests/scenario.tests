@@ -1,8 +1,8 @@
 // Makes random workloads. Spans are a few microseconds, so that many things happen at one moment.
 
 import random { Rng }
-import workpools { Concurrency, Item, Memory, Pool, Queue, Step }
-import ./helpers { Request }
+import workpools { Concurrency, Item, Memory, Pool, Queue, Step, Ticket }
+import ./helpers { Request, ask }
 
 pub data QueuePlan { concurrency: Concurrency, is_urgent: Bool }
 
@@ -27,7 +27,7 @@ pub data Scenario {
 }
 
 // A pool that's set up for a scenario.
-pub data Rig { pool: Pool, items: List<Item>, queues: List<Queue> }
+pub data Rig { scenario: Frozen<Scenario>, pool: Pool, items: List<Item>, queues: List<Queue> }
 
 // How often `Scenario.new` draws each kind of command, compared with the others.
 table Kind   | weight: Size {
@@ -121,21 +121,47 @@ fn turbulent_round(edit rng: Rng) -> List<Command> {
   commands
 }
 
+// The same workload, but memory stays however the test sets it.
+pub fn Scenario.with_steady_memory(self) -> Scenario {
+  Scenario { ..self, commands: @commands.filter(command => command is not :set_memory(_)) }
+}
+
 pub fn Scenario.rig(self) -> Rig {
   var pool = Pool.new(@idle_timeout * 1us)
   items = List.filled_by(@scripts.size, at => pool.add_item(@scripts[at], @intervals[at]))
   queues = @queues.map(plan => pool.add_queue(plan.concurrency, plan.is_urgent))
-  Rig { pool, items, queues }
+  Rig { scenario: Frozen.of(self), pool, items, queues }
 }
 
 // Removes an item and adds one just like it, unless it's busy. It also adds a queue and an
 // item that get no work, so that the pool's tables grow while runs are in them.
-pub fn Rig.renew(edit self, at: Size, scenario: Scenario) -> Bool {
+pub fn Rig.renew(edit self, at: Size) -> Bool {
   _ = @pool.add_queue(:ordered)
   _ = @pool.add_item([])
   @pool.remove_item(@items[at]) catch _ { return false }
-  @items[at] = @pool.add_item(scenario.scripts[at], scenario.intervals[at])
+  @items[at] = @pool.add_item(@scenario.scripts[at], @scenario.intervals[at])
   true
+}
+
+// Gives a command to the pool, and checks nothing. Time stops as soon as `awaited` is done.
+pub fn Rig.obey(edit self, command: Command, awaited: Ticket? = none) {
+  match command {
+    :ask(request, item, queue) => {
+      _ = ask(edit @pool, request, @items[item], @queues[queue]) catch _ { false }
+    }
+    :move(item, queue) => _ = @pool.move(@items[item], @queues[queue])
+    :flush(queue) => _ = @pool.flush(@queues[queue])
+    :cancel(item) => _ = @pool.cancel(@items[item])
+    :renew(item) => _ = @renew(item)
+    :set_memory(memory) => @pool.set_memory(memory)
+    :step(span) => _ = @pool.next_event(@pool.now() + span * 1us)
+    :advance(span) => {
+      until = @pool.now() + span * 1us
+      while @pool.next_event(until) is not none {
+        if awaited is some(ticket) and @pool.is_done(ticket) { return }
+      }
+    }
+  }
 }
 
 // Whether a queue lets a run be in progress beside this many others.
