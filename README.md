@@ -145,7 +145,7 @@ The claims are in workpools.stet, and the terms that they use are in core/terms.
 - That correct use never panics.
 - How long the calls take.
 
-Random workloads are compared, event for event, with a plain version in tests/model.tests, and tests/rules.tests watches them for each broken rule. tests/waits.tests checks the delays, in workloads where cancellations, moves and shortages meet.
+Random workloads are compared, event for event, with a plain version in tests/model.tests, and tests/rules.tests watches them for each broken rule. tests/delays/ checks the delays, in workloads where cancellations, moves and shortages meet.
 
 ## What's checked at run time
 A negative span or delay, an interval that isn't positive, a limit below 1 or a removed item's handle is a panic. So is an item past the 4,294,967,295th at once. Indexes and sums are checked wherever the compiler can't prove them safe. When a flushed run finishes or is canceled, the search for its count is checked to have found the right one. Nothing ties a handle or a ticket to its pool, so use each only with the pool that it came from. Another pool may silently act on the wrong item.

@@ -1,3 +1,5 @@
+// What a flush waits for. How later work can delay one is checked in delays/.
+
 import workpools { OutOfTime, Pool, Ticket }
 import ./helpers { time_done }
 
@@ -23,19 +25,6 @@ test "each flush waits for what came before it, though later items finish first"
   expect pool.now() == 5ms and flushes.map(flush => pool.is_done(flush)) == [true, true, false]
   pool.wait(flushes[2])
   expect pool.now() == 9ms
-}
-
-test "a flush isn't held up by a later item that has the CPU" {
-  var pool = Pool.new()
-  queue = pool.add_queue(:ordered)
-  for _ in 0..2 {
-    pool.submit(pool.add_item([:sleep(2ms), :compute(1ms)]), queue)
-  }
-
-  flush = pool.flush(queue)
-  pool.submit(pool.add_item([:compute(1h)]), pool.add_queue(:concurrent))
-  pool.wait(flush)
-  expect pool.now() == 6ms
 }
 
 test "a flush waits for an item's second run only if that was submitted first" {

@@ -83,3 +83,16 @@ pub fn time_done(pool: Pool, ticket: Ticket) -> Duration {
   trial.wait(ticket)
   trial.now()
 }
+
+// Puts a new pool's only worker to sleep for an hour, and leaves it no memory for another.
+pub fn starve(edit pool: Pool) {
+  pool.submit(pool.add_item([:sleep(1h)]), pool.add_queue(:concurrent))
+  pool.advance(0s)
+  pool.set_memory(:exhausted)
+}
+
+pub fn starved_pool() -> Pool {
+  var pool = Pool.new()
+  starve(edit pool)
+  pool
+}

@@ -292,23 +292,3 @@ test "a pool agrees with the plain version, event for event" (seed: u64) {
   var pair = Pair { rig: scenario.rig(), model: Model { scenario } }
   for command in scenario.commands { pair.obey(command) }
 }
-
-// A cancellation can, by freeing a slot for a flushed run. A move frees slots too.
-test "no move leaves a flushed run waiting while later work computes" (seed: u64) {
-  scenario =
-    Scenario.new(seed, has_deadlines: each(false, true), has_moves: true).with_steady_memory()
-  var pair = Pair { rig: scenario.rig(), model: Model { scenario } }
-  for command in scenario.commands {
-    if command is :cancel(_) { continue }
-    pair.obey(command)
-
-    var settled = copy pair.model
-    while settled.event_now(pair.rig) is not none {}
-    holder = settled.holder else continue
-    for at, job in settled.jobs {
-      if job.flushed_at is some(first_later) and holder >= first_later {
-        expect not settled.is_awake(job) and not settled.is_ready(at)
-      }
-    }
-  }
-}

@@ -1,14 +1,6 @@
 import workpools { Pool }
-import ./helpers { outline, story }
-
-// Its only worker is asleep for an hour, and it has no memory for another.
-fn starved_pool() -> Pool {
-  var pool = Pool.new()
-  pool.submit(pool.add_item([:sleep(1h)]), pool.add_queue(:concurrent))
-  pool.advance(0s)
-  pool.set_memory(:exhausted)
-  pool
-}
+import ./helpers { outline, starve, starved_pool, story }
+import ./scenario { Scenario }
 
 test "the rescuer runs urgent items one at a time, and the rest wait for memory" {
   var pool = starved_pool()
@@ -88,19 +80,6 @@ test "the rescuer stays on for urgent work that would otherwise wait for a later
   ]
 }
 
-test "a rescued queue's flush doesn't wait for later work, whether or not memory comes back" {
-  var pool = starved_pool()
-  disk = pool.add_queue(:ordered, is_urgent: true)
-  for _ in 0..2 { pool.submit(pool.add_item([:sleep(2ms)]), disk) }
-  pool.advance(1ms)
-  pool.set_memory(each(:exhausted, :available))
-
-  flush = pool.flush(disk)
-  pool.submit(pool.add_item([:compute(30m)]), pool.add_queue(:concurrent))
-  pool.wait(flush)
-  expect pool.now() == 4ms and pool.worker_count() <= 2
-}
-
 test "while there's memory, the rescuer doesn't step in after another worker has had the CPU" {
   var pool = Pool.new(idle_timeout: 1ms)
   (urgent, ordinary) = (pool.add_queue(:ordered, is_urgent: true), pool.add_queue(:concurrent))
@@ -122,4 +101,17 @@ test "while there's memory, the rescuer doesn't step in after another worker has
   _ = pool.cancel(blocker)
   expect story(edit pool, [held_up, sleeper, timer])[..3]
     == ["5 b resumes", "5 b finishes", "5 a starts on 2"]
+}
+
+test "urgent work gets done with no memory and no worker to spare" (seed: u64) {
+  scenario = Scenario.new(seed, has_deadlines: each(false, true), has_moves: each(false, true))
+    .with_steady_memory()
+  var rig = scenario.rig()
+  starve(edit rig.pool)
+  for command in scenario.commands { rig.obey(command) }
+  for at, plan in scenario.queues {
+    if plan.is_urgent { rig.pool.wait(rig.pool.flush(rig.queues[at])) }
+  }
+
+  expect rig.pool.now() < 1h and rig.pool.worker_count() == 1
 }

@@ -1,8 +1,8 @@
 // Watches random workloads for the harms that NOTES.md rules out. Unlike the model, this knows
 // nothing of how the pool chooses what to run.
 
-import workpools { Event, Item, Memory, Queue, Run, Step, Ticket, Worker }
-import ./helpers { Request, ask, time_done }
+import workpools { Event, Item, Memory, Queue, Run, Ticket, Worker }
+import ./helpers { Request, ask }
 import ./scenario { Command, QueuePlan, Rig, Scenario }
 
 type Alarm { item: Item, queue: Queue, time: Duration }
@@ -202,82 +202,4 @@ test "no rule is broken, all the work gets done, and the pool shrinks to one wor
   watcher.wind_down()
   expect watcher.alarms.is_empty() and watcher.owed.is_empty() and watcher.in_progress.is_empty()
   expect watcher.cancellations.is_empty() and watcher.rig.pool.worker_count() == 1
-}
-
-test "urgent work gets done with no memory and no worker to spare" (seed: u64) {
-  scenario = Scenario.new(seed, has_deadlines: each(false, true), has_moves: each(false, true))
-    .with_steady_memory()
-  var rig = scenario.rig()
-  rig.pool.submit(rig.pool.add_item([:sleep(1h)]), rig.pool.add_queue(:concurrent))
-  rig.pool.advance(0s)
-  rig.pool.set_memory(:exhausted)
-
-  for command in scenario.commands { rig.obey(command) }
-  for at, plan in scenario.queues {
-    if plan.is_urgent { rig.pool.wait(rig.pool.flush(rig.queues[at])) }
-  }
-
-  expect rig.pool.now() < 1h and rig.pool.worker_count() == 1
-}
-
-// When a ticket becomes done, if the pool is given these commands in the meantime.
-fn time_done_amid(take rig: Rig, ticket: Ticket, commands: [Command]) -> Duration {
-  for command in commands {
-    if rig.pool.is_done(ticket) { break }
-    rig.obey(command, awaited: ticket)
-  }
-
-  time_done(rig.pool, ticket)
-}
-
-// When it becomes done if no more commands come, and the deadlines so far are called off.
-fn time_done_alone(take rig: Rig, ticket: Ticket) -> Duration {
-  for item in rig.items {
-    if rig.pool.deadline(item) is not none { _ = rig.pool.cancel(item) }
-  }
-
-  time_done(rig.pool, ticket)
-}
-
-// Flushes every queue, so that only later runs can be moved. Moving an earlier run off another
-// queue would change how much earlier work there is to share the CPU with.
-fn with_runs_pinned(take rig: Rig) -> Rig {
-  for queue in rig.queues { _ = rig.pool.flush(queue) }
-  rig
-}
-
-test "while there's memory, later submissions don't delay a flush at all" (seed: u64) {
-  scenario = Scenario.new(seed, has_deadlines: each(false, true), has_moves: each(false, true))
-    .with_steady_memory()
-  var rig = scenario.rig()
-  for at, command in scenario.commands {
-    rig.obey(command)
-    if command is :flush(queue) {
-      ticket = rig.pool.flush(rig.queues[queue])
-      later = scenario.commands[at..].filter(other => other is not :cancel(_))
-      expect time_done_amid(with_runs_pinned(rig), ticket, later) == time_done_alone(rig, ticket)
-    }
-  }
-}
-
-test "once memory is back, later submissions don't delay a flush if all work is urgent" (
-  seed: u64,
-) {
-  mixed = Scenario.new(seed, has_deadlines: each(false, true), has_moves: each(false, true))
-    .with_steady_memory()
-  queues = mixed.queues.map(plan => QueuePlan { ..plan, is_urgent: true })
-  scenario = Scenario { ..mixed, queues }
-  var rig = scenario.rig()
-  rig.pool.set_memory(:exhausted)
-  for at, command in scenario.commands {
-    rig.obey(command)
-    if command is :flush(queue) {
-      var recovered = copy rig
-      recovered.pool.set_memory(:available)
-      ticket = recovered.pool.flush(rig.queues[queue])
-      later = scenario.commands[at..].filter(other => other is not :cancel(_))
-      expect time_done_amid(with_runs_pinned(recovered), ticket, later)
-        == time_done_alone(recovered, ticket)
-    }
-  }
 }

@@ -1,7 +1,7 @@
-// How later work can hold up a flush, by keeping the CPU from a run that's ready to start.
+// An example of each way in which later work can delay a flush, with its exact times.
 
 import workpools { Item, Pool, Step, Ticket }
-import ./helpers { story, time_done }
+import ../helpers { story, time_done }
 
 // A flush, and the items that the test names a, b, c and so on.
 type Stage { pool: Pool, flush: Ticket, items: List<Item> }

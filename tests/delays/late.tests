@@ -1,10 +1,11 @@
-// Checks NOTES.md's rule on flush delays, in random workloads where cancellations, moves and
-// shortages of memory meet. The events are the pool's, and the model says which runs are awake or
-// ready. A job is earlier than another if its position in the model is lower.
+// When later work may delay a flush, and by how much. This checks NOTES.md's rule on that, in
+// random workloads where cancellations, moves and shortages of memory meet. The events are the
+// pool's, and the model says which runs are awake or ready. A job is earlier than another if its
+// position in the model is lower.
 
 import workpools { Event, Ticket }
-import ./model { Model, Pair }
-import ./scenario { Command, Rig, Scenario }
+import ../model { Model, Pair }
+import ../scenario { Command, Rig, Scenario }
 
 // What can leave a run ready to start while later work has the CPU.
 type Cause = cancellation | move | shortage
