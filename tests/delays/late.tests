@@ -4,7 +4,8 @@
 // position in the model is lower.
 
 import workpools { Event, Ticket }
-import ../model { Model, Pair }
+import ../model { Model }
+import ../pair { Pair }
 import ../scenario { Command, Rig, Scenario }
 
 // What can leave a run ready to start while later work has the CPU.
@@ -22,9 +23,7 @@ type Referee {
   seen: Set<(Cause, Lead)> = Set(),
 }
 
-fn Referee.new(scenario: Scenario) -> Referee {
-  Referee { pair: Pair { rig: scenario.rig(), model: Model { scenario } } }
-}
+fn Referee.new(scenario: Scenario) -> Referee { Referee { pair: Pair.new(scenario) } }
 
 fn earliest_awake_or_ready(model: Model) -> Size? {
   for at, job in model.jobs {
@@ -178,7 +177,7 @@ fn check_lateness(take pair: Pair, ticket: Ticket, jobs: [Size]) {
 
 test "a flush is late only by the waits, and by the computing of earlier runs" (seed: u64) {
   scenario = Scenario.turbulent(seed)
-  var pair = Pair { rig: scenario.rig(), model: Model { scenario } }
+  var pair = Pair.new(scenario)
   for command in scenario.commands {
     pair.obey(command)
     pair.tickets.retain(((ticket, _)) => not pair.rig.pool.is_done(ticket))

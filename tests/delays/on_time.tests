@@ -3,7 +3,7 @@
 
 import workpools { Pool, Ticket }
 import ../helpers { starved_pool, time_done }
-import ../model { Model, Pair }
+import ../pair { Pair }
 import ../scenario { Command, QueuePlan, Rig, Scenario }
 
 test "a flush isn't held up by a later item that has the CPU" {
@@ -99,7 +99,7 @@ test "once memory is back, later submissions don't delay a flush if all work is 
 test "no move leaves a flushed run waiting while later work computes" (seed: u64) {
   scenario =
     Scenario.new(seed, has_deadlines: each(false, true), has_moves: true).with_steady_memory()
-  var pair = Pair { rig: scenario.rig(), model: Model { scenario } }
+  var pair = Pair.new(scenario)
   for command in scenario.commands {
     if command is :cancel(_) { continue }
     pair.obey(command)
