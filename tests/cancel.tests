@@ -1,7 +1,7 @@
 import sim
 import tasks
 import workpools { Pool, StillBusy }
-import ./helpers { outline }
+import ./helpers { outline, time_done }
 
 test "a canceled item doesn't run, and the others keep their order" {
   var pool = Pool.new()
@@ -41,6 +41,27 @@ test "a running item is left to finish, and can't be submitted until it has" {
   expect pool.submit(item, queue)
   pool.advance(1ms)
   expect pool.is_running(item) and pool.is_done(cancellation.ticket)
+}
+
+test "a second cancellation drops nothing more, and is done when the first is" {
+  var pool = Pool.new()
+  queue = pool.add_queue(:concurrent)
+  item = pool.add_item([:sleep(10ms)])
+  pool.submit(item, queue)
+  pool.advance(1ms)
+  pool.submit(item, queue)
+  flush = pool.flush(queue)
+
+  (first, second) = (pool.cancel(item), pool.cancel(item))
+  expect first.was_pending and not second.was_pending
+  expect not first.was_armed and not second.was_armed
+  tickets = [flush, first.ticket, second.ticket]
+  expect not tickets.any(ticket => pool.is_done(ticket))
+  expect pool.submit(item, queue) fails :being_canceled
+
+  expect tickets.all(ticket => time_done(pool, ticket) == 10ms)
+  pool.advance(9ms)
+  expect pool.submit(item, queue)
 }
 
 test "a flush stops waiting for a run that's canceled" {

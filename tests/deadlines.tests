@@ -137,6 +137,24 @@ test "a deadline can be called off between the expiries of its instant" {
   expect story(edit pool, items) == ["5 a starts on 1", "5 a finishes"]
 }
 
+test "a submission and a flush between two expiries come before the second" {
+  var pool = Pool.new()
+  queue = pool.add_queue(:ordered)
+  items = List.filled_by(3, _ => pool.add_item([:compute(1ms)]))
+  for item in items[..2] { pool.arm(item, queue, 5ms) }
+  expect pool.next_event() == :expired(items[0], queue)
+  pool.submit(items[2], queue)
+  flush = pool.flush(queue)
+
+  var waiter = copy pool
+  waiter.wait(flush)
+  expect waiter.now() == 7ms and waiter.is_pending(items[1])
+  expect story(edit pool, items) == [
+    "5 b expires", "5 a starts on 1", "6 a finishes", "6 c starts on 1", "7 c finishes",
+    "7 b starts on 1", "8 b finishes",
+  ]
+}
+
 test "a deadline at the clock's end expires, and one past it reads the same but never does" {
   var pool = Pool.new()
   queue = pool.add_queue(:ordered)

@@ -186,3 +186,38 @@ test "moving a removed item is a panic" {
     pool.move(item, pool.add_queue(:ordered))
   }) fails tasks.StopReport { .. }
 }
+
+test "a repeating item can be moved once it has expired, and then repeats on its new queue" {
+  var pool = Pool.new()
+  (p, q) = (pool.add_queue(:ordered), pool.add_queue(:ordered))
+  pool.submit(pool.add_item([:sleep(100ms)]), p)
+  item = pool.add_item([:compute(2ms)], interval: 10ms)
+  pool.arm(item, p, 5ms)
+  pool.advance(4ms)
+  expect not pool.move(item, q)
+
+  pool.advance(2ms)
+  expect pool.move(item, q)
+  expect story(edit pool, [item], [p, q], until: 18ms, detail: :outline)
+    == ["6 Q: a starts on 2", "8 Q: a finishes", "18 Q: a expires", "18 Q: a starts on 2"]
+}
+
+test "a flush whose ticket was thrown away still keeps a run from the rescuer" {
+  var pool = Pool.new()
+  (p, q) = (pool.add_queue(:ordered), pool.add_queue(:ordered, is_urgent: true))
+  items = [pool.add_item([:sleep(100ms)]), pool.add_item([:compute(2ms)])]
+  pool.set_memory(:exhausted)
+  for item in items { pool.submit(item, p) }
+  var unflushed = copy pool
+  _ = pool.flush(p)
+
+  pool.advance(5ms)
+  expect not pool.move(items[1], q)
+  expect story(edit pool, items, [p, q], detail: :outline)
+    == ["100 P: a finishes", "100 P: b starts on 1", "102 P: b finishes"]
+
+  unflushed.advance(5ms)
+  expect unflushed.move(items[1], q)
+  expect story(edit unflushed, items, [p, q], detail: :outline)
+    == ["5 Q: b starts on the rescuer", "7 Q: b finishes", "100 P: a finishes"]
+}

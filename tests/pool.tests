@@ -72,3 +72,32 @@ test "the clock never goes back" {
   pool.advance(5ms)
   expect pool.next_event(1ms) is none and pool.next_event() is none and pool.now() == 5ms
 }
+
+// Worker 2 goes idle at 1 ms, so it's due to retire at 11. Then b is armed with this delay.
+fn story_near_retirement(delay: Duration) -> List<Text> {
+  var pool = Pool.new(idle_timeout: 10ms)
+  queue = pool.add_queue(:concurrent)
+  items = [pool.add_item([:sleep(100ms)]), pool.add_item([:compute(1ms)])]
+  for item in items { pool.submit(item, queue) }
+  expect outline(edit pool, items, until: 1ms)
+    == ["0 a starts on 1", "0 b starts on 2", "1 b finishes"]
+
+  pool.arm(items[1], queue, delay)
+  story(edit pool, items, until: 99ms)
+}
+
+test "a worker that's needed just as it would retire gets the work" {
+  expect story_near_retirement(10ms)
+    == ["11 b expires", "11 b starts on 2", "12 b finishes", "22 worker 2 retires"]
+}
+
+test "work that comes just too late gets a new worker, with a new number" {
+  expect story_near_retirement(11ms) == [
+    "11 worker 2 retires",
+    "12 b expires",
+    "12 worker 3 is added",
+    "12 b starts on 3",
+    "13 b finishes",
+    "23 worker 3 retires",
+  ]
+}

@@ -1,5 +1,5 @@
 import workpools { Pool }
-import ./helpers { outline }
+import ./helpers { outline, story }
 
 test "an ordered queue runs one item at a time, even if it sleeps" {
   var pool = Pool.new()
@@ -41,5 +41,28 @@ test "a queue with a limit has no more runs in progress than that" {
   expect outline(edit pool, items) == [
     "0 a starts on 1", "0 b starts on 2", "2 b finishes", "2 c starts on 2", "2 c finishes",
     "5 a finishes",
+  ]
+}
+
+// At 1 ms, while a sleeps, it's submitted again, and then so is b.
+fn story_behind_second_run(limit: Int) -> List<Text> {
+  var pool = Pool.new()
+  queue = pool.add_queue(:up_to(limit))
+  items = [pool.add_item([:sleep(10ms)]), pool.add_item([:compute(1ms)])]
+  pool.submit(items[0], queue)
+  pool.advance(1ms)
+  for item in items { pool.submit(item, queue) }
+  story(edit pool, items, detail: :runs)
+}
+
+test "a run that waits for its item's previous run counts against the limit" {
+  expect story_behind_second_run(limit: 2) == [
+    "10 a resumes", "10 a finishes", "10 a starts on 1", "10 a sleeps", "10 b starts on 2",
+    "11 b finishes", "20 a resumes", "20 a finishes",
+  ]
+
+  expect story_behind_second_run(limit: 3) == [
+    "1 b starts on 2", "2 b finishes", "10 a resumes", "10 a finishes", "10 a starts on 1",
+    "10 a sleeps", "20 a resumes", "20 a finishes",
   ]
 }

@@ -136,3 +136,36 @@ test "a flush can also be late by the computing of an earlier run that a wait br
   expect with_earlier_sleepers(has_later_work: false).time_done() == 21ms
   expect with_earlier_sleepers(has_later_work: true).time_done() == 1h + 22ms
 }
+
+// Memory is out. a has the only worker until 10 ms, and then c takes it for two hours. So a's
+// second run, which is urgent and flushed, will need the rescuer. b is later, and is urgent too.
+fn during_shortage(has_later_work: Bool) -> Stage {
+  var pool = Pool.new()
+  flushed = pool.add_queue(:ordered, is_urgent: true)
+  other = pool.add_queue(:ordered, is_urgent: true)
+  concurrent = pool.add_queue(:concurrent)
+  items = [pool.add_item([:sleep(10ms)]), pool.add_item([:sleep(1h)]), pool.add_item([:sleep(2h)])]
+  pool.set_memory(:exhausted)
+  for item in [items[0], items[2]] { pool.submit(item, concurrent) }
+  pool.advance(0s)
+  pool.submit(items[0], flushed)
+  flush = pool.flush(flushed)
+
+  if has_later_work { pool.submit(items[1], other) }
+  Stage { pool, flush, items }
+}
+
+test "while memory is out, later work can take the rescuer that a flushed run will need" {
+  var stage = during_shortage(has_later_work: true)
+  expect stage.story(until: 10ms) == [
+    "0 b starts on the rescuer",
+    "0 b sleeps",
+    "10 a resumes",
+    "10 a finishes",
+    "10 c starts on 1",
+    "10 c sleeps",
+  ]
+
+  expect stage.time_done() == 1h + 10ms
+  expect during_shortage(has_later_work: false).time_done() == 20ms
+}
