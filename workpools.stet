@@ -393,7 +393,7 @@ pub fn Pool.wait(edit self, ticket: Ticket) fails OutOfTime {
       end_of_time - @scheduler.time,
       @scheduler.expiries_left(),
       work_left(@scheduler.items),
-      @scheduler.handovers_left(),
+      @scheduler.switches_left(),
       @worker_count(),
     )
 
@@ -401,7 +401,7 @@ pub fn Pool.wait(edit self, ticket: Ticket) fails OutOfTime {
     event = @next_event()
     proof only_a_finish_completes(before, self, event, ticket)
     if event is none {
-      proof idle_pool_is_done(self, ticket)
+      proof no_runs_means_done(self, ticket)
       fail OutOfTime {}
     }
   }
@@ -472,7 +472,7 @@ pub fn Pool.next_event(edit self, until: Duration? = none) -> Event? {
   claim if (old @scheduler).is_handing_over()
       and @scheduler.memory == :available
       and any at in 0..@scheduler.items.size {
-        (old @scheduler).is_startable(at) or (old @scheduler).is_awake(at)
+        (old @scheduler).is_ready(at) or (old @scheduler).is_awake(at)
       } {
     hands_over(result, old @scheduler, @scheduler)
   }
@@ -493,7 +493,7 @@ pub fn Pool.next_event(edit self, until: Duration? = none) -> Event? {
     invariant identical(@scheduler.workers, old @scheduler.workers)
       and @scheduler.memory == old @scheduler.memory
     invariant identical(@scheduler.deadlines, old @scheduler.deadlines)
-    invariant @scheduler.handovers_left() <= (old @scheduler).handovers_left()
+    invariant @scheduler.switches_left() <= (old @scheduler).switches_left()
     invariant @scheduler.cpu == old @scheduler.cpu
     invariant (old @scheduler).wastes_no_time() or identical(self, old self)
     decreases max((until?.micros() else end_of_time) - @scheduler.time, 0)
@@ -529,7 +529,7 @@ pub fn Pool.advance(edit self, span: Span) {
       end_of_time - @scheduler.time,
       @scheduler.expiries_left(),
       work_left(@scheduler.items),
-      @scheduler.handovers_left(),
+      @scheduler.switches_left(),
       @worker_count(),
     )
   }

@@ -115,8 +115,8 @@ proof fn only_a_finish_completes(before: Pool, after: Pool, event: Event?, ticke
   }
 }
 
-proof fn idle_pool_is_done(pool: Pool, ticket: Ticket) {
-  claim if pool.has_issued(ticket) and every state in pool.scheduler.items { state.is_idle() } {
+proof fn no_runs_means_done(pool: Pool, ticket: Ticket) {
+  claim if pool.has_issued(ticket) and every state in pool.scheduler.items { state.has_no_run() } {
     pool.is_done(ticket)
   }
 }

@@ -17,11 +17,13 @@ spec fn ItemState.work_left(self) -> Int {
     + if @running is some(running) { max(@steps.size - running.next_step, 0) + 1 } else { 0 }
 }
 
-// A run only gets the CPU from nobody, or from a later run, so this falls when one is resumed. It
-// also falls when a worker is added, since that one is idle until a run starts.
-spec fn Scheduler.handovers_left(self) -> Int {
+// Bounds how often the CPU can switch between runs. A run only gets it from nobody, or from a later
+// run, so this falls when one is resumed. It also falls when a worker is added, since that one is
+// idle until a run starts.
+spec fn Scheduler.switches_left(self) -> Int {
   if @cpu is :held(holder) { return @running_number(holder) }
-  lacks_worker = @workers.idle_count() == 0 and any at in 0..@items.size { @can_start(at) }
+  lacks_worker = @workers.idle_count() == 0
+    and any at in 0..@items.size { @is_ready_with_worker(at) }
   @submission_count + 1 + Int(lacks_worker)
 }
 
@@ -29,8 +31,8 @@ spec fn Scheduler.handovers_left(self) -> Int {
 spec fn makes_progress(before: Scheduler, after: Scheduler) -> Bool {
   work_left(after.items) < work_left(before.items)
     or (work_left(after.items) == work_left(before.items)
-      and (after.handovers_left() < before.handovers_left()
-        or (after.handovers_left() == before.handovers_left()
+      and (after.switches_left() < before.switches_left()
+        or (after.switches_left() == before.switches_left()
           and after.workers.count < before.workers.count)))
 }
 

@@ -9,7 +9,7 @@ part of workpools
 const end_of_time = 1 << 60
 
 // `time` is in microseconds. An item can be pending and running at once, so it has two sets of
-// links: one for `ready` and the backlogs, and one for `awake` and `asleep`. `asleep` is ordered by
+// links: one for `lanes` and the backlogs, and one for `awake` and `asleep`. `asleep` is ordered by
 // waking time, and the other lines by submission number. `last_finish` lets a claim say when
 // `wait` stops.
 type Scheduler {
@@ -23,7 +23,7 @@ type Scheduler {
   submission_count: Count = 0,
   last_finish: ProofOnly<Finish?> = proof_only(none),
   pending_links: Links = Links.new(),
-  ready: [Line; 2] = [Line.new(proof_only(ready_name(0))), Line.new(proof_only(ready_name(1)))],
+  lanes: [Line; 2] = [Line.new(proof_only(lane_name(0))), Line.new(proof_only(lane_name(1)))],
   running_links: Links = Links.new(),
   awake: Line = Line.new(proof_only(awake_name)),
   asleep: Line = Line.new(proof_only(asleep_name)),
@@ -39,7 +39,7 @@ type QueueState {
   generations: Generations = Generations.new(),
 }
 
-// Each lane has a line in `ready`, so that the rescuer can find urgent work without a search.
+// Each lane has a line in `lanes`, so that the rescuer can find urgent work without a search.
 type Lane = ordinary | urgent
 
 // `serial` counts the items that were removed from this position, so their handles don't match.
@@ -58,9 +58,10 @@ type Submission { number: Count, queue: Queue, generation: Generation }
 
 type Pending { submission: Submission, place: Place }
 
-// A parked run is in no line. Its turn came while its item was still running. It keeps its slot, so
-// that nothing passes it in an ordered queue.
-type Place = backlog | ready | parked
+// A pending run waits in its queue's backlog until it has its turn, and then in its queue's lane.
+// If it gets to the front of that while its item is still running, it's parked, and is in no line.
+// It keeps its slot, so that nothing passes it in an ordered queue.
+type Place = backlog | lane | parked
 
 type Running {
   submission: Submission,
@@ -235,7 +236,7 @@ fn Scheduler.finish(edit self, index: Member) -> Run {
   @workers.release(run.worker, @time)
   @release_slot(run.queue)
   if @items[index].pending is some(pending) and pending.place == :parked {
-    @make_ready(index, pending.submission)
+    @join_lane(index, pending.submission)
   }
 
   run
@@ -322,22 +323,22 @@ fn Scheduler.worker_source(self) -> Source? {
   if may_rescue and @workers.is_rescuer_free { :rescuer } else { none }
 }
 
-// Returns the item with the earliest submission that could start.
+// Returns the item with the earliest run that's ready to start.
 fn Scheduler.first_ready(edit self, is_urgent_only: Bool) -> Member? {
   proved require @is_sound()
   claim @is_sound() and only_parks(old self, self)
   claim if result is some(index) and is_urgent_only { @pending_lane(index) == :urgent }
   claim every at in 0..@items.size {
-    if @is_startable(at) and (@pending_lane(at) == :urgent or not is_urgent_only) {
+    if @is_ready(at) and (@pending_lane(at) == :urgent or not is_urgent_only) {
       result is some(index) and @pending_number(index) <= @pending_number(at)
     }
   }
 
-  claim if result is some(index) { @is_startable(index) }
+  claim if result is some(index) { @is_ready(index) }
 
-  urgent = @first_startable(:urgent)
+  urgent = @first_ready_in(:urgent)
   if is_urgent_only { return urgent }
-  ordinary = @first_startable(:ordinary) else return urgent
+  ordinary = @first_ready_in(:ordinary) else return urgent
   if urgent is some(index) and @pending_links.key(index) < @pending_links.key(ordinary) {
     index
   } else {
@@ -346,33 +347,33 @@ fn Scheduler.first_ready(edit self, is_urgent_only: Bool) -> Member? {
 }
 
 // Returns the first item in a lane that isn't still running, and parks those ahead of it.
-fn Scheduler.first_startable(edit self, lane: Lane) -> Member? {
+fn Scheduler.first_ready_in(edit self, lane: Lane) -> Member? {
   proved require @is_sound()
   claim terminates
   claim @is_sound() and only_parks(old self, self)
-  claim if result is some(index) { @is_startable(index) }
+  claim if result is some(index) { @is_ready(index) }
   claim if result is some(index) { @pending_lane(index) == lane }
   claim every at in 0..@items.size {
-    if @is_startable(at) and @pending_lane(at) == lane {
+    if @is_ready(at) and @pending_lane(at) == lane {
       result is some(index) and @pending_number(index) <= @pending_number(at)
     }
   }
 
   loop {
     invariant @is_sound() and only_parks(old self, self)
-    decreases @items.count(state => state.pending?.place == :ready)
+    decreases @items.count(state => state.pending?.place == :lane)
 
-    proof first_is_lowest(@pending_links, @ready[Int(lane)])
-    index = try @ready[Int(lane)].first()
+    proof first_is_lowest(@pending_links, @lanes[Int(lane)])
+    index = try @lanes[Int(lane)].first()
     if @items[index].running is none { return index }
-    @pending_links.leave(edit @ready[Int(lane)], index)
+    @pending_links.leave(edit @lanes[Int(lane)], index)
     edit pending = @items[index].pending else panic("only a pending item is in line")
     pending.place = :parked
   }
 }
 
 fn Scheduler.start(edit self, index: Member) -> Run {
-  proved require @is_sound() and @is_startable(index) and @cpu is not :held(_)
+  proved require @is_sound() and @is_ready(index) and @cpu is not :held(_)
   claim @is_sound() and accounts_for(:started(result), old @items, @items)
   claim work_left(@items) < work_left(old @items)
   claim result.item.index == index
@@ -380,7 +381,7 @@ fn Scheduler.start(edit self, index: Member) -> Run {
 
   worker = if @workers.idle_count() > 0 { @workers.take_idle() } else { @workers.take_rescuer() }
   pending = @items[index].pending.take() else panic("only a pending item is in line")
-  @pending_links.leave(edit @ready[@lane_of(pending.submission)], index)
+  @pending_links.leave(edit @lanes[@lane_of(pending.submission)], index)
   @items[index].running = Running { submission: pending.submission, worker }
   @cpu = :held(index)
   @run_of(index)
@@ -445,7 +446,7 @@ fn Scheduler.enqueue(edit self, index: Member, to: Queue) {
   edit queue = @queues[to.index]
   if queue.free_slots > 0 {
     queue.free_slots -= 1
-    @make_ready(index, submission)
+    @join_lane(index, submission)
   } else {
     @pending_links.join(edit queue.backlog, index, submission.number)
     @items[index].pending = Pending { submission, place: :backlog }
@@ -466,7 +467,7 @@ fn Scheduler.withdraw(edit self, index: Member) {
   queue = pending.submission.queue
   match pending.place {
     :backlog => @pending_links.leave(edit @queues[queue.index].backlog, index)
-    :ready => @pending_links.leave(edit @ready[@lane_of(pending.submission)], index)
+    :lane => @pending_links.leave(edit @lanes[@lane_of(pending.submission)], index)
     :parked => {}
   }
 
@@ -478,9 +479,9 @@ fn Scheduler.withdraw(edit self, index: Member) {
 fn Scheduler.release_slot(edit self, queue: Queue) {
   proved require slots_agree(@items, @queues, in_hand: queue.index)
   proved require in_order(@items, @submission_count)
-  proved require pending_in_line(@items, @queues, @ready, @pending_links)
+  proved require pending_in_line(@items, @queues, @lanes, @pending_links)
   claim slots_agree(@items, @queues, in_hand: none) and in_order(@items, @submission_count)
-  claim pending_in_line(@items, @queues, @ready, @pending_links)
+  claim pending_in_line(@items, @queues, @lanes, @pending_links)
   claim accounts_for(none, old @items, @items)
   claim keeps_queues(old @queues, @queues)
 
@@ -489,15 +490,15 @@ fn Scheduler.release_slot(edit self, queue: Queue) {
   if state.backlog.first() is some(index) {
     @pending_links.leave(edit state.backlog, index)
     pending = @items[index].pending else panic("only a pending item is in line")
-    @make_ready(index, pending.submission)
+    @join_lane(index, pending.submission)
   } else {
     state.free_slots += 1
   }
 }
 
-inline fn Scheduler.make_ready(edit self, index: Member, submission: Submission) {
-  @items[index].pending = Pending { submission, place: :ready }
-  @pending_links.join(edit @ready[@lane_of(submission)], index, submission.number)
+inline fn Scheduler.join_lane(edit self, index: Member, submission: Submission) {
+  @items[index].pending = Pending { submission, place: :lane }
+  @pending_links.join(edit @lanes[@lane_of(submission)], index, submission.number)
 }
 
 inline fn Scheduler.make_awake(edit self, index: Member) {

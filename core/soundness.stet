@@ -3,7 +3,7 @@
 part of workpools
 
 spec fn Scheduler.is_sound(self) -> Bool {
-  pending_in_line(@items, @queues, @ready, @pending_links)
+  pending_in_line(@items, @queues, @lanes, @pending_links)
     and running_in_line(@items, @cpu, @awake, @asleep, @running_links)
     and counts_agree(@items, @queues)
     and slots_agree(@items, @queues, in_hand: none)
@@ -16,7 +16,7 @@ spec fn Scheduler.is_sound(self) -> Bool {
 }
 
 // A backlog is named by its queue's position.
-spec fn ready_name(lane: Int) -> Int { -1 - lane }
+spec fn lane_name(lane: Int) -> Int { -1 - lane }
 
 const awake_name = 0
 const asleep_name = 1
@@ -25,13 +25,13 @@ const asleep_name = 1
 spec fn pending_in_line(
   items: [ItemState],
   queues: [QueueState],
-  ready: [Line; 2],
+  lanes: [Line; 2],
   links: Links,
 ) -> Bool {
   opaque
   links.size() == items.size
     and (every lane in 0..2 {
-      ready[lane].name == ready_name(lane) and links.agrees_with(ready[lane])
+      lanes[lane].name == lane_name(lane) and links.agrees_with(lanes[lane])
     })
     and (every at, queue in queues {
       queue.backlog.name == at and links.agrees_with(queue.backlog)
@@ -43,7 +43,7 @@ spec fn pending_in_line(
           and links.key_of(at) == pending.submission.number
           and match pending.place {
             :backlog => links.is_in(queue, at)
-            :ready => links.is_in(ready_name(Int(queues[queue].lane)), at)
+            :lane => links.is_in(lane_name(Int(queues[queue].lane)), at)
             :parked => links.line_of(at) is none
           }
       } else {
@@ -153,7 +153,7 @@ spec fn cancellations_hold(items: [ItemState]) -> Bool {
 spec fn vacancies_agree(items: [ItemState], vacant: [Member]) -> Bool {
   opaque
   (every state in items {
-    if state.is_vacant { state.is_idle() }
+    if state.is_vacant { state.has_no_run() }
   })
     and (every index in vacant { index < items.size and items[index].is_vacant })
     and every j in 0..vacant.size {
@@ -208,8 +208,8 @@ spec fn is_lull(before: [ItemState], after: [ItemState]) -> Bool {
 }
 
 spec fn only_parks(before: Scheduler, after: Scheduler) -> Bool {
-  Scheduler { items, ready, pending_links, .. } = after
-  identical(after, Scheduler { ..before, items, ready, pending_links })
+  Scheduler { items, lanes, pending_links, .. } = after
+  identical(after, Scheduler { ..before, items, lanes, pending_links })
     and is_lull(before.items, items)
     and work_left(items) == work_left(before.items)
     and every at, state in before.items { identical(items[at].running, state.running) }
@@ -224,7 +224,7 @@ spec fn Scheduler.has_woken_all(self) -> Bool {
 // Any run that could start comes after one that's awake.
 spec fn Scheduler.leaves_cpu_to_awake(self) -> Bool {
   @cpu is :held(_) or every at in 0..@items.size {
-    if @can_start(at) {
+    if @is_ready_with_worker(at) {
       @awake.first() is some(rival) and @running_number(rival) <= @pending_number(at)
     }
   }

@@ -8,7 +8,7 @@ spec fn Scheduler.has_item(self, item: Item) -> Bool {
   @items.get(item.index) is some(state) and state.serial == item.serial and not state.is_vacant
 }
 
-spec fn ItemState.is_idle(self) -> Bool { @pending is none and @running is none }
+spec fn ItemState.has_no_run(self) -> Bool { @pending is none and @running is none }
 
 spec fn ItemState.is_canceling(self) -> Bool { @running is some(running) and running.is_canceled }
 
@@ -17,6 +17,11 @@ spec fn Scheduler.is_canceling(self, item: Item) -> Bool {
 }
 
 spec fn Scheduler.is_armed(self, index: Int) -> Bool { @deadlines.of(index) is not none }
+
+// The item isn't armed, pending or running.
+spec fn Scheduler.is_idle(self, index: Int) -> Bool {
+  @items.get(index) is some(state) and state.has_no_run() and not @is_armed(index)
+}
 
 spec fn Scheduler.refuses(self, item: Item, queue: Queue) -> Bool {
   if @deadlines.of(item.index) is some(deadline) { return deadline.queue != queue.index }
@@ -96,7 +101,7 @@ spec fn Scheduler.may_expire(self, index: Int) -> Bool {
   @is_armed(index)
     or (@items.get(index) is some(state)
       and state.interval is not none
-      and not state.is_idle()
+      and not state.has_no_run()
       and not state.is_canceling())
 }
 
@@ -144,17 +149,13 @@ spec fn only_edits_idle_item(before: Scheduler, after: Scheduler, index: Int) ->
     and items.size == max(before.items.size, index + 1)
     and index <= before.items.size
     and items.get(index) is some(state)
-    and state.is_idle()
+    and state.has_no_run()
     and every at, was in before.items {
-      if at == index { was.is_idle() } else { identical(items[at], was) }
+      if at == index { was.has_no_run() } else { identical(items[at], was) }
     }
 }
 
 // Deadlines.
-
-spec fn Scheduler.is_idle(self, index: Int) -> Bool {
-  @items.get(index) is some(state) and state.is_idle() and not @is_armed(index)
-}
 
 // The item has no deadline, and a new run that comes after all others, in order and in flushes.
 // Every other run and deadline is as it was.
@@ -266,7 +267,8 @@ spec fn ItemState.runs_ahead_of(self, later: Submission) -> Int {
     + Int(@running is some(running) and running.submission.is_ahead_of(later))
 }
 
-// Fewer of its queue's earlier runs are unfinished than the queue's limit.
+// A run has its turn when its queue no longer holds it back, since fewer of the queue's earlier
+// runs are unfinished than its limit.
 spec fn Scheduler.has_turn(self, submission: Submission) -> Bool {
   @queues.get(submission.queue.index) is some(queue)
     and @items.sum(state => state.runs_ahead_of(submission)) < limit_of(queue.concurrency)
@@ -401,8 +403,9 @@ spec fn Scheduler.running_number(self, index: Int) -> Int {
   @items.get(index)?.running?.submission.number else 0
 }
 
-// The item's pending run has had its turn come, and isn't waiting for an earlier run of the item.
-spec fn Scheduler.is_startable(self, index: Int) -> Bool {
+// The item's pending run is ready to start: it has its turn, and the item's previous run has
+// finished. It may still lack a worker or the CPU.
+spec fn Scheduler.is_ready(self, index: Int) -> Bool {
   @items.get(index) is some(state)
     and state.pending is some(pending)
     and pending.place != :backlog
@@ -417,9 +420,9 @@ spec fn Scheduler.may_grow(self) -> Bool {
 // Memory is exhausted, or the rescuer was itself the last to have the CPU.
 spec fn Scheduler.may_rescue(self) -> Bool { @memory == :exhausted or @cpu == :left_by_rescuer }
 
-// All that the item's pending run lacks is the CPU.
-spec fn Scheduler.can_start(self, index: Int) -> Bool {
-  @is_startable(index)
+// The item's pending run is ready, and there's a worker to be had for it. All it lacks is the CPU.
+spec fn Scheduler.is_ready_with_worker(self, index: Int) -> Bool {
+  @is_ready(index)
     and (@workers.idle_count() > 0
       or @may_grow()
       or (@pending_lane(index) == :urgent and @may_rescue() and @workers.is_rescuer_free))
@@ -435,13 +438,14 @@ spec fn Scheduler.is_awake(self, index: Int) -> Bool {
 
 // The CPU is in use, or no run could use it.
 spec fn Scheduler.wastes_no_time(self) -> Bool {
-  @cpu is :held(_) or every at in 0..@items.size { not @can_start(at) and not @is_awake(at) }
+  @cpu is :held(_)
+    or every at in 0..@items.size { not @is_ready_with_worker(at) and not @is_awake(at) }
 }
 
 // No run that could use the CPU was submitted before this one.
 spec fn Scheduler.is_earliest(self, number: Int) -> Bool {
   every at in 0..@items.size {
-    (if @can_start(at) { number <= @pending_number(at) })
+    (if @is_ready_with_worker(at) { number <= @pending_number(at) })
       and if @is_awake(at) { number <= @running_number(at) }
   }
 }
@@ -450,12 +454,12 @@ spec fn Scheduler.is_earliest(self, number: Int) -> Bool {
 spec fn Scheduler.takes_up_work(self, event: Event?) -> Bool {
   match event {
     some(:started(run)) =>
-      @can_start(run.item.index) and @is_earliest(@pending_number(run.item.index))
+      @is_ready_with_worker(run.item.index) and @is_earliest(@pending_number(run.item.index))
     some(:resumed(run)) =>
       @is_awake(run.item.index) and @is_earliest(@running_number(run.item.index))
     some(:worker_added(_)) => @workers.idle_count() == 0
       and @may_grow()
-      and any at in 0..@items.size { @can_start(at) }
+      and any at in 0..@items.size { @is_ready_with_worker(at) }
     else => false
   }
 }
@@ -472,7 +476,7 @@ spec fn begins_handover(event: Event?) -> Bool {
 // No run that's awake or ready to start was submitted before this one, whatever workers there are.
 spec fn Scheduler.is_first_in_turn(self, number: Int) -> Bool {
   every at in 0..@items.size {
-    (if @is_startable(at) { number <= @pending_number(at) })
+    (if @is_ready(at) { number <= @pending_number(at) })
       and if @is_awake(at) { number <= @running_number(at) }
   }
 }
@@ -481,7 +485,7 @@ spec fn Scheduler.is_first_in_turn(self, number: Int) -> Bool {
 // can come first, and then the handover goes on. No time passes.
 spec fn hands_over(event: Event?, before: Scheduler, after: Scheduler) -> Bool {
   after.time == before.time and match event {
-    some(:started(run)) => before.is_startable(run.item.index)
+    some(:started(run)) => before.is_ready(run.item.index)
       and before.is_first_in_turn(before.pending_number(run.item.index))
     some(:resumed(run)) => before.is_awake(run.item.index)
       and before.is_first_in_turn(before.running_number(run.item.index))
@@ -551,5 +555,5 @@ spec fn Scheduler.needs_rescuer(self) -> Bool {
     and (every at, state in @items {
       if state.running is some(running) { running.worker != :rescuer and @sleeps_past(at, @time) }
     })
-    and any at in 0..@items.size { @is_startable(at) and @pending_lane(at) == :urgent }
+    and any at in 0..@items.size { @is_ready(at) and @pending_lane(at) == :urgent }
 }

@@ -39,7 +39,7 @@ test "the rescuer doesn't stay on for its item's next run on an ordinary queue" 
 }
 
 // Tells what happens as the rescuer finishes a, whose next run was submitted before b.
-fn story_of_handover(is_next_run_urgent: Bool) -> List<Text> {
+fn story_after_rescue(is_next_run_urgent: Bool) -> List<Text> {
   var pool = starved_pool()
   urgent = pool.add_queue(:concurrent, is_urgent: true)
   items = [pool.add_item([:sleep(2ms)]), pool.add_item([:compute(5ms)])]
@@ -52,7 +52,7 @@ fn story_of_handover(is_next_run_urgent: Bool) -> List<Text> {
 }
 
 test "the pool doesn't grow just because the rescuer has finished" {
-  expect story_of_handover(is_next_run_urgent: false) == [
+  expect story_after_rescue(is_next_run_urgent: false) == [
     "1 worker 2 is added",
     "1 b starts on 2",
     "2 a resumes",
@@ -65,7 +65,7 @@ test "the pool doesn't grow just because the rescuer has finished" {
 }
 
 test "the rescuer stays on for urgent work that would otherwise wait for a later run" {
-  expect story_of_handover(is_next_run_urgent: true) == [
+  expect story_after_rescue(is_next_run_urgent: true) == [
     "1 worker 2 is added",
     "1 b starts on 2",
     "2 a resumes",

@@ -18,7 +18,7 @@ type Watcher {
   owed: List<(Item, Queue)> = [],
   in_progress: List<(Run, Duration)> = [],
   asleep: List<Run> = [],
-  last_turn: Event? = none,
+  last_action: Event? = none,
   last_on_cpu: Worker? = none,
   cancellations: List<(Item, Ticket)> = [],
   flushes: List<Flush> = [],
@@ -92,12 +92,12 @@ fn Watcher.see(edit self, event: Event) {
     }
     :worker_added(_) => {
       expect @memory == :available and @rig.pool.idle_worker_count() == 1
-      expect @last_turn is some(:slept(_)) or @asleep.size == @in_progress.size
+      expect @last_action is some(:slept(_)) or @asleep.size == @in_progress.size
     }
     :worker_retired(worker) => expect @in_progress.all(((run, _)) => run.worker != worker)
   }
 
-  if event is not (:worker_retired(_) | :expired(_, _)) { @last_turn = event }
+  if event is not (:worker_retired(_) | :expired(_, _)) { @last_action = event }
   if event is :started(run) | :resumed(run) { @last_on_cpu = run.worker }
   if event is not :expired(_, _) { expect @alarms.all(alarm => alarm.time > @rig.pool.now()) }
   @see_cancellations()
