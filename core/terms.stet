@@ -442,29 +442,48 @@ spec fn Scheduler.wastes_no_time(self) -> Bool {
     or every at in 0..@items.size { not @is_ready_with_worker(at) and not @is_awake(at) }
 }
 
-// No run that could use the CPU was submitted before this one.
-spec fn Scheduler.is_earliest(self, number: Int) -> Bool {
+// Which of the runs that are ready compete for the CPU. Those that are awake always do.
+type Rivals = all_ready | ready_with_worker
+
+spec fn Scheduler.is_rival(self, index: Int, among: Rivals) -> Bool {
+  match among {
+    :all_ready => @is_ready(index)
+    :ready_with_worker => @is_ready_with_worker(index)
+  }
+}
+
+// No run that competes for the CPU was submitted before this one.
+spec fn Scheduler.is_earliest(self, number: Int, among: Rivals) -> Bool {
   every at in 0..@items.size {
-    (if @is_ready_with_worker(at) { number <= @pending_number(at) })
+    (if @is_rival(at, among) { number <= @pending_number(at) })
       and if @is_awake(at) { number <= @running_number(at) }
+  }
+}
+
+// The event gives the CPU to the earliest run that competes for it.
+spec fn Scheduler.picks_earliest(self, event: Event?, among: Rivals) -> Bool {
+  match event {
+    some(:started(run)) =>
+      @is_rival(run.item.index, among) and @is_earliest(@pending_number(run.item.index), among)
+    some(:resumed(run)) =>
+      @is_awake(run.item.index) and @is_earliest(@running_number(run.item.index), among)
+    else => false
   }
 }
 
 // The event gives a free CPU to the earliest run that can use it, or adds a worker for it.
 spec fn Scheduler.takes_up_work(self, event: Event?) -> Bool {
-  match event {
-    some(:started(run)) =>
-      @is_ready_with_worker(run.item.index) and @is_earliest(@pending_number(run.item.index))
-    some(:resumed(run)) =>
-      @is_awake(run.item.index) and @is_earliest(@running_number(run.item.index))
-    some(:worker_added(_)) => @workers.idle_count() == 0
+  if event is some(:worker_added(_)) {
+    @workers.idle_count() == 0
       and @may_grow()
       and any at in 0..@items.size { @is_ready_with_worker(at) }
-    else => false
+  } else {
+    @picks_earliest(event, among: :ready_with_worker)
   }
 }
 
-// The CPU is free, and a run that's ready wouldn't lack a worker while there's memory.
+// A handover lasts from a sleep, or a finish on any worker but the rescuer, until a run gets the
+// CPU. During one, a run that's ready can't lack a worker while there's memory.
 spec fn Scheduler.is_handing_over(self) -> Bool {
   @cpu == :blocked or (@cpu == :free and @workers.idle_count() > 0)
 }
@@ -473,25 +492,15 @@ spec fn begins_handover(event: Event?) -> Bool {
   event is some(:slept(_)) or (event is some(:finished(run)) and run.worker != :rescuer)
 }
 
-// No run that's awake or ready to start was submitted before this one, whatever workers there are.
-spec fn Scheduler.is_first_in_turn(self, number: Int) -> Bool {
-  every at in 0..@items.size {
-    (if @is_ready(at) { number <= @pending_number(at) })
-      and if @is_awake(at) { number <= @running_number(at) }
-  }
-}
-
-// The event gives the CPU to the earliest run that's awake or ready. Only an expiry or a new worker
-// can come first, and then the handover goes on. No time passes.
+// The event gives the CPU to the earliest run that's awake or ready, whatever workers there are.
+// Only an expiry or a new worker can come first, and then the handover goes on. No time passes.
 spec fn hands_over(event: Event?, before: Scheduler, after: Scheduler) -> Bool {
-  after.time == before.time and match event {
-    some(:started(run)) => before.is_ready(run.item.index)
-      and before.is_first_in_turn(before.pending_number(run.item.index))
-    some(:resumed(run)) => before.is_awake(run.item.index)
-      and before.is_first_in_turn(before.running_number(run.item.index))
-    some(:expired(_, _)) | some(:worker_added(_)) => after.is_handing_over()
-    else => false
-  }
+  after.time == before.time
+    and if event is some(:expired(_, _) | :worker_added(_)) {
+      after.is_handing_over()
+    } else {
+      before.picks_earliest(event, among: :all_ready)
+    }
 }
 
 // If the event gave a run the CPU, no earlier run is awake, even one that has only just woken.
