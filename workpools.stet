@@ -86,7 +86,8 @@ OutOfTime is Shown {
   fn text(self) -> Text { "the work wouldn't finish before the simulated clock ends" }
 }
 
-// The scheduler's helpers pass through states that break these claims, so they're made here.
+// A pool leaves every change to its scheduler's methods. Those pass through states that break these
+// claims, so the claims are made here.
 pub type Pool { scheduler: Scheduler }
   claim @scheduler.is_sound()
   // These two follow from soundness, and are here for the reader.
@@ -131,22 +132,7 @@ pub fn Pool.add_queue(edit self, concurrency: Concurrency, is_urgent: Bool = fal
     and queue.concurrency == concurrency
     and (queue.lane == :urgent) == is_urgent
 
-  free_slots = match concurrency {
-    :ordered => 1
-    :concurrent => Int.max_value()
-    :up_to(limit) => limit
-  }
-
-  lane: Lane = if is_urgent { :urgent } else { :ordinary }
-  backlog = Line.new(proof_only(@scheduler.queues.size))
-  @scheduler.queues.push(QueueState {
-    concurrency: proof_only(concurrency),
-    lane,
-    free_slots,
-    backlog,
-  })
-
-  Queue { index: u32(@scheduler.queues.size - 1) }
+  @scheduler.add_queue(concurrency, if is_urgent { :urgent } else { :ordinary })
 }
 
 // Adds an item that takes these steps each time it runs. This allocates all that submitting or
@@ -164,18 +150,7 @@ pub fn Pool.add_item(edit self, take steps: List<Step>, interval: Interval? = no
     was.is_vacant and was.serial == result.serial
   }
 
-  if @scheduler.vacant.pop() is some(index) {
-    @scheduler.items[index].is_vacant = false
-    @scheduler.items[index].steps = steps
-    @scheduler.items[index].interval = interval
-    return Item { index, serial: @scheduler.items[index].serial }
-  }
-
-  @scheduler.pending_links.add_member(0)
-  @scheduler.running_links.add_member(0)
-  @scheduler.deadlines.add_item()
-  @scheduler.items.push(ItemState { steps, interval })
-  Item { index: u32(@scheduler.items.size - 1), serial: 0 }
+  @scheduler.add_item(steps, interval)
 }
 
 // Frees an idle item. To make it idle, cancel it and wait. Using its handle afterward is a panic.
@@ -192,10 +167,7 @@ pub fn Pool.remove_item(edit self, item: Item) fails StillBusy {
   }
 
   if @deadline(item) is not none or @is_pending(item) or @is_running(item) { fail StillBusy {} }
-  @scheduler.items[item.index].is_vacant = true
-  @scheduler.items[item.index].serial += 1
-  @scheduler.items[item.index].steps = []
-  @scheduler.vacant.push(item.index)
+  @scheduler.remove_item(item.index)
 }
 
 // Asks for one run of an item. Returns false if it was already pending, since that run will do. An
@@ -214,8 +186,7 @@ pub fn Pool.submit(edit self, item: Item, queue: Queue) -> ignorable Bool fails 
     and same_pending(old @scheduler.items, @scheduler.items, except: item.index)
 
   if not @scheduler.takes_request(item, queue) { return false }
-  @scheduler.deadlines.drop(item.index)
-  @scheduler.enqueue(item.index, queue)
+  @scheduler.submit(item.index, queue)
   true
 }
 
@@ -252,7 +223,7 @@ pub fn Pool.rearm(edit self, item: Item, queue: Queue, delay: Span) -> ignorable
 
   if delay == 0s { return @submit(item, queue) }
   if not @scheduler.takes_request(item, queue) { return false }
-  @scheduler.deadlines.set(item.index, @scheduler.time + delay.micros(), queue.index)
+  @scheduler.arm(item.index, queue, delay)
   true
 }
 
@@ -282,19 +253,11 @@ pub fn Pool.move(edit self, item: Item, queue: Queue) -> Bool {
   }
 
   proof generation_has_begun(@scheduler, item.index)
-  pending = @scheduler.state(item).pending else return false
-  Submission { queue: from, generation, .. } = pending.submission
-  if from == queue { return false }
-
-  // A flush may not let the run go, nor follow it to where it would wait for later work.
-  if @scheduler.queues[from.index].generations.is_closed(generation) { return false }
-  @scheduler.withdraw(item.index)
-  @scheduler.enqueue(item.index, queue)
-  true
+  @scheduler.move(item, queue)
 }
 
-// Returns a ticket that's done once every run submitted to the queue so far has finished. Those
-// that are pending can't be moved from then on.
+// Returns a ticket that's done once every run submitted to the queue so far has finished or been
+// canceled. Those that are pending can't be moved from then on.
 pub fn Pool.flush(edit self, queue: Queue) -> Ticket {
   claim identical(@scheduler.items, old @scheduler.items)
   claim identical(@scheduler.deadlines, old @scheduler.deadlines)
@@ -310,7 +273,7 @@ pub fn Pool.flush(edit self, queue: Queue) -> Ticket {
     }
   }
 
-  Ticket { goal: :drained(queue, @scheduler.queues[queue.index].generations.close()) }
+  Ticket { goal: :drained(queue, @scheduler.close_generation(queue)) }
 }
 
 // Drops an item's deadline or pending run. A run that has started is left to finish, and until it
@@ -332,18 +295,7 @@ pub fn Pool.cancel(edit self, item: Item) -> Cancellation {
   claim same_running(old @scheduler.items, @scheduler.items, except: item.index)
     and same_pending(old @scheduler.items, @scheduler.items, except: item.index)
 
-  was_pending = @is_pending(item)
-  was_armed = @scheduler.deadlines.drop(item.index)
-  if was_pending { @scheduler.withdraw(item.index) }
-  edit running = @scheduler.state(item).running
-    else return Cancellation { was_pending, was_armed, ticket: Ticket { goal: :nothing } }
-
-  running.is_canceled = true
-  Cancellation {
-    was_pending,
-    was_armed,
-    ticket: Ticket { goal: :stopped(item.index, running.submission.number) },
-  }
+  @scheduler.cancel(item)
 }
 
 pub fn Pool.is_done(self, ticket: Ticket) -> Bool {
@@ -356,8 +308,8 @@ pub fn Pool.is_done(self, ticket: Ticket) -> Bool {
   }
 
   match ticket.goal {
-    :drained(queue, boundary) => @scheduler.queues[queue.index].generations.has_drained(boundary)
-    :stopped(index, number) => @scheduler.items[index].running?.submission.number != number
+    :drained(queue, boundary) => @scheduler.has_drained(queue, boundary)
+    :stopped(index, number) => @scheduler.has_stopped(index, number)
     :nothing => true
   }
 }
@@ -410,7 +362,7 @@ pub fn Pool.wait(edit self, ticket: Ticket) fails OutOfTime {
 pub fn Pool.set_memory(edit self, memory: Memory) {
   claim identical(@scheduler, Scheduler { ..old @scheduler, memory })
 
-  @scheduler.memory = memory
+  @scheduler.set_memory(memory)
 }
 
 // Runs until something happens, and returns it. If nothing will by the time `until`, it moves the

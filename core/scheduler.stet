@@ -1,7 +1,9 @@
-// Decides who gets the CPU and the workers.
+// Owns a pool's items, queues and lines, and decides who gets the CPU and the workers. Only the
+// methods in this file change a Scheduler.
 //
-// The CPU goes to the earliest submission that can use it. That's what keeps later work from
-// holding up a flush.
+// A free CPU goes to the earliest submission that can use it, and a run that wakes takes it from a
+// later one. But a run that's yet to start never does, so later work can still hold up a flush, as
+// README.md describes.
 
 part of workpools
 
@@ -79,6 +81,109 @@ type Cpu = held(Member) | free | blocked | left_by_rescuer
 
 type Source = idle | new | rescuer
 
+// What a driver's calls do. Their claims are on the Pool's methods, in workpools.stet.
+
+fn Scheduler.add_queue(edit self, concurrency: Concurrency, lane: Lane) -> Queue {
+  free_slots = match concurrency {
+    :ordered => 1
+    :concurrent => Int.max_value()
+    :up_to(limit) => limit
+  }
+
+  backlog = Line.new(proof_only(@queues.size))
+  @queues.push(QueueState { concurrency: proof_only(concurrency), lane, free_slots, backlog })
+  Queue { index: u32(@queues.size - 1) }
+}
+
+fn Scheduler.add_item(edit self, take steps: List<Step>, interval: Interval?) -> Item {
+  if @vacant.pop() is some(index) {
+    @items[index].is_vacant = false
+    @items[index].steps = steps
+    @items[index].interval = interval
+    return Item { index, serial: @items[index].serial }
+  }
+
+  @pending_links.add_member(0)
+  @running_links.add_member(0)
+  @deadlines.add_item()
+  @items.push(ItemState { steps, interval })
+  Item { index: u32(@items.size - 1), serial: 0 }
+}
+
+fn Scheduler.remove_item(edit self, index: Member) {
+  @items[index].is_vacant = true
+  @items[index].serial += 1
+  @items[index].steps = []
+  @vacant.push(index)
+}
+
+// Whether to go ahead with submitting or arming an item. There's no need if it's pending there.
+fn Scheduler.takes_request(self, item: Item, queue: Queue) -> Bool fails Refusal {
+  state = @state(item)
+  if state.pending is some(pending) {
+    if pending.submission.queue == queue { return false }
+    fail :pending_elsewhere(pending.submission.queue)
+  }
+
+  if @deadlines.get(item.index) is some(deadline) and deadline.queue != queue.index {
+    fail :armed_elsewhere(Queue { index: deadline.queue })
+  }
+
+  if state.running is some(running) and running.is_canceled { fail :being_canceled }
+  true
+}
+
+// Adds a pending run, in place of any deadline.
+inline fn Scheduler.submit(edit self, index: Member, queue: Queue) {
+  @deadlines.drop(index)
+  @enqueue(index, queue)
+}
+
+// Sets a deadline, in place of any that the item had.
+fn Scheduler.arm(edit self, index: Member, queue: Queue, delay: Duration) {
+  @deadlines.set(index, @time + delay.micros(), queue.index)
+}
+
+fn Scheduler.move(edit self, item: Item, queue: Queue) -> Bool {
+  proved require @is_sound()
+
+  pending = @state(item).pending else return false
+  Submission { queue: from, generation, .. } = pending.submission
+  if from == queue { return false }
+
+  // A flush may not let the run go, nor follow it to where it would wait for later work.
+  if @queues[from.index].generations.is_closed(generation) { return false }
+  @withdraw(item.index)
+  @enqueue(item.index, queue)
+  true
+}
+
+// Returns a boundary that all of the queue's runs so far are below.
+fn Scheduler.close_generation(edit self, queue: Queue) -> Generation {
+  @queues[queue.index].generations.close()
+}
+
+fn Scheduler.cancel(edit self, item: Item) -> Cancellation {
+  proved require @is_sound()
+
+  was_pending = @state(item).pending is not none
+  was_armed = @deadlines.drop(item.index)
+  if was_pending { @withdraw(item.index) }
+  edit running = @state(item).running
+    else return Cancellation { was_pending, was_armed, ticket: Ticket { goal: :nothing } }
+
+  running.is_canceled = true
+  Cancellation {
+    was_pending,
+    was_armed,
+    ticket: Ticket { goal: :stopped(item.index, running.submission.number) },
+  }
+}
+
+fn Scheduler.set_memory(edit self, memory: Memory) { @memory = memory }
+
+// Events.
+
 // Submits the item with the first deadline, if that's due.
 fn Scheduler.expire(edit self) -> Event? {
   proved require @is_sound()
@@ -99,8 +204,7 @@ fn Scheduler.expire(edit self) -> Event? {
   (index, deadline) = try @deadlines.first()
   if deadline.time > @time { return none }
   queue = Queue { index: deadline.queue }
-  @deadlines.drop(index)
-  @enqueue(index, queue)
+  @submit(index, queue)
   :expired(Item { index, serial: @items[index].serial }, queue)
 }
 
@@ -227,9 +331,7 @@ fn Scheduler.finish(edit self, index: Member) -> Run {
   submission = @running(index).submission
   @last_finish = proof_only(Finish { submission, time: @time })
   @queues[run.queue.index].generations.leave(submission.generation)
-  if @repeats_after(index) is some(interval) {
-    @deadlines.set(index, @time + interval.micros(), run.queue.index)
-  }
+  if @repeats_after(index) is some(interval) { @arm(index, run.queue, interval) }
 
   @items[index].running = none
   @cpu = if run.worker == :rescuer { :left_by_rescuer } else { :free }
@@ -417,21 +519,7 @@ fn Scheduler.resume(edit self) -> Event? {
   :resumed(@run_of(index))
 }
 
-// Whether to go ahead with submitting or arming an item. There's no need if it's pending there.
-fn Scheduler.takes_request(self, item: Item, queue: Queue) -> Bool fails Refusal {
-  state = @state(item)
-  if state.pending is some(pending) {
-    if pending.submission.queue == queue { return false }
-    fail :pending_elsewhere(pending.submission.queue)
-  }
-
-  if @deadlines.get(item.index) is some(deadline) and deadline.queue != queue.index {
-    fail :armed_elsewhere(Queue { index: deadline.queue })
-  }
-
-  if state.running is some(running) and running.is_canceled { fail :being_canceled }
-  true
-}
+// Slots and lines.
 
 // Adds a pending run.
 fn Scheduler.enqueue(edit self, index: Member, to: Queue) {
@@ -505,6 +593,8 @@ inline fn Scheduler.make_awake(edit self, index: Member) {
   @running_links.join(edit @awake, index, @running(index).submission.number)
 }
 
+// Lookups.
+
 fn Scheduler.lane_of(self, submission: Submission) -> Int {
   Int(@queues[submission.queue.index].lane)
 }
@@ -518,6 +608,15 @@ fn Scheduler.state(self, item: Item) -> edit ItemState {
 fn Scheduler.deadline(self, item: Item) -> Deadline? {
   _ = @state(item)  // This checks the handle.
   @deadlines.get(item.index)
+}
+
+fn Scheduler.has_drained(self, queue: Queue, boundary: Generation) -> Bool {
+  @queues[queue.index].generations.has_drained(boundary)
+}
+
+// Whether an item is no longer running the submission with this number.
+fn Scheduler.has_stopped(self, index: Member, number: Int) -> Bool {
+  @items[index].running?.submission.number != number
 }
 
 fn Scheduler.running(self, index: Member) -> edit Running {
