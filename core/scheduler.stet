@@ -79,7 +79,10 @@ type Finish { submission: Submission, time: Int }
 // that was the rescuer and it finished, and otherwise `free`.
 type Cpu = held(Member) | free | blocked | left_by_rescuer
 
-type Source = idle | new | rescuer
+// Where a run's worker comes from. A new one is added in an event of its own, and is then idle.
+type Source = existing(Spare) | new
+
+type Spare = idle | rescuer
 
 // What a driver's calls do. Their claims are on the Pool's methods, in workpools.stet.
 
@@ -402,13 +405,13 @@ fn Scheduler.start_or_grow(edit self) -> Event? {
 
   proof first_is_lowest(@running_links, @awake)
   source = try @worker_source()
-  index = try @first_ready(is_urgent_only: source == :rescuer)
+  index = try @first_ready(is_urgent_only: source == :existing(:rescuer))
   if @awake.first() is some(rival) and @running_links.key(rival) < @pending_links.key(index) {
     return none
   }
 
   match source {
-    :idle | :rescuer => :started(@start(index))
+    :existing(spare) => :started(@start(index, spare))
     :new => :worker_added(@workers.add(@time))
   }
 }
@@ -416,13 +419,13 @@ fn Scheduler.start_or_grow(edit self) -> Event? {
 // Where the worker would come from if a run started now, or none if no run may start.
 fn Scheduler.worker_source(self) -> Source? {
   if @cpu is :held(_) { return none }
-  if @workers.idle_count() > 0 { return :idle }
+  if @workers.idle_count() > 0 { return :existing(:idle) }
 
   // The CPU is also let go when the rescuer finishes, but that's no reason to grow. So even if
   // memory is back, the rescuer may have to stay on, or urgent work would wait for later work.
   if @memory == :available and (@cpu == :blocked or @awake.is_empty()) { return :new }
   may_rescue = @memory == :exhausted or @cpu == :left_by_rescuer
-  if may_rescue and @workers.is_rescuer_free { :rescuer } else { none }
+  if may_rescue and @workers.is_rescuer_free { :existing(:rescuer) } else { none }
 }
 
 // Returns the item with the earliest run that's ready to start.
@@ -474,14 +477,17 @@ fn Scheduler.first_ready_in(edit self, lane: Lane) -> Member? {
   }
 }
 
-fn Scheduler.start(edit self, index: Member) -> Run {
+fn Scheduler.start(edit self, index: Member, spare: Spare) -> Run {
   proved require @is_sound() and @is_ready(index) and @cpu is not :held(_)
   claim @is_sound() and accounts_for(:started(result), old @items, @items)
   claim work_left(@items) < work_left(old @items)
-  claim result.item.index == index
-    and (result.worker == :rescuer) == (old @workers.idle_count() == 0)
+  claim result.item.index == index and (result.worker == :rescuer) == (spare == :rescuer)
 
-  worker = if @workers.idle_count() > 0 { @workers.take_idle() } else { @workers.take_rescuer() }
+  worker = match spare {
+    :idle => @workers.take_idle()
+    :rescuer => @workers.take_rescuer()
+  }
+
   pending = @items[index].pending.take() else panic("only a pending item is in line")
   @pending_links.leave(edit @lanes[@lane_of(pending.submission)], index)
   @items[index].running = Running { submission: pending.submission, worker }
