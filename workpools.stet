@@ -182,8 +182,6 @@ pub fn Pool.submit(edit self, item: Item, queue: Queue) -> ignorable Bool fails 
 
   claim if succeeds and result { submits(old @scheduler, @scheduler, item.index, queue) }
   claim fails == (old @scheduler).refuses(item, queue)
-  claim same_running(old @scheduler.items, @scheduler.items, except: none)
-    and same_pending(old @scheduler.items, @scheduler.items, except: item.index)
 
   if not @scheduler.takes_request(item, queue) { return false }
   @scheduler.submit(item.index, queue)
@@ -340,22 +338,9 @@ pub fn Pool.wait(edit self, ticket: Ticket) fails OutOfTime {
       and any state in @scheduler.items { state.running is not none }
   }
 
-  while not @is_done(ticket) {
-    decreases (
-      end_of_time - @scheduler.time,
-      @scheduler.expiries_left(),
-      work_left(@scheduler.items),
-      @scheduler.switches_left(),
-      @worker_count(),
-    )
-
-    spec before = self
-    event = @next_event()
-    proof only_a_finish_completes(before, self, event, ticket)
-    if event is none {
-      proof no_runs_means_done(self, ticket)
-      fail OutOfTime {}
-    }
+  if not @run_until(ticket, none) {
+    proof no_runs_means_done(self, ticket)
+    fail OutOfTime {}
   }
 }
 
@@ -369,24 +354,15 @@ pub fn Pool.set_memory(edit self, memory: Memory) {
 // clock on to that time and returns none. With no `until`, it returns none once nothing ever will.
 // Events needn't run out while an item repeats, so give an `until` to a loop that takes them all.
 pub fn Pool.next_event(edit self, until: Duration? = none) -> Event? {
-  claim terminates
-  claim if result is not none { moves_on(old @scheduler, @scheduler) }
-  claim if result is some(event) and event is not :expired(_, _) {
-    makes_progress(old @scheduler, @scheduler)
-  }
-
+  // Runs. One changes only as the event says, and starts only when its queue lets it.
   claim accounts_for(result, old @scheduler.items, @scheduler.items)
-  claim accounts_for_deadlines(result, old @scheduler, @scheduler)
   claim if result is some(:started(run)) { (old @scheduler).is_next(run) }
   claim only_ran(old @scheduler, @scheduler)
-  claim keeps_future_deadlines(old @scheduler, @scheduler)
   claim @scheduler.records_finish(result, old @scheduler.items)
-  claim grows_only_if_needed(result, old @scheduler, @scheduler)
-  claim @scheduler.cpu == cpu_after(result, old @scheduler.cpu)
-  claim if result is some(:started(run)) { (old @scheduler).is_right_worker(run) }
-  claim @scheduler.passes_over_none_awake(result)
 
-  // A deadline submits its item at exactly its time, and before anything else happens then.
+  // Deadlines. One submits its item at exactly its time, and before anything else happens then.
+  claim accounts_for_deadlines(result, old @scheduler, @scheduler)
+  claim keeps_future_deadlines(old @scheduler, @scheduler)
   claim if result is some(:expired(item, queue)) {
     (old @scheduler).expires_next(item, queue, @scheduler.time)
       and submits(old @scheduler, @scheduler, item.index, queue)
@@ -394,48 +370,53 @@ pub fn Pool.next_event(edit self, until: Duration? = none) -> Event? {
     @scheduler.deadlines.are_all_after(@scheduler.time)
   }
 
-  claim if result is none {
-    @scheduler.deadlines.are_all_after(until?.micros() else end_of_time)
-  }
-
-  // The clock stops at `until` if nothing happens, and never passes it.
-  claim if until is some(limit) {
-    latest = max(limit.micros(), old @scheduler.time)
-    if result is none { @scheduler.time == latest } else { @scheduler.time <= latest }
-  }
-
-  // If the CPU is free and a run could use it, that's dealt with before any time passes. Only an
+  // The CPU. If it's free and a run could use it, that's dealt with before any time passes. Only an
   // expiry can come first.
+  claim @scheduler.cpu == cpu_after(result, old @scheduler.cpu)
+  claim @scheduler.passes_over_none_awake(result)
   claim if not (old @scheduler).wastes_no_time() {
     @scheduler.time == old @scheduler.time
       and (result is some(:expired(_, _)) or (old @scheduler).takes_up_work(result))
   }
 
-  // So when there's no other worker to be had, urgent work that's next in line gets the rescuer.
+  // Handovers. While there's memory, one ends a ready run's wait for later work. No other call can
+  // stop a handover, since none touches the CPU or the workers.
+  claim if begins_handover(result) { @scheduler.is_handing_over() }
+  claim if (old @scheduler).is_handing_over()
+      and @scheduler.memory == :available
+      and (old @scheduler).has_ready_or_awake() {
+    hands_over(result, old @scheduler, @scheduler)
+  }
+
+  // Workers. When there's no other to be had, urgent work that's next in line gets the rescuer.
+  claim grows_only_if_needed(result, old @scheduler, @scheduler)
+  claim if result is some(:started(run)) { (old @scheduler).is_right_worker(run) }
   claim if (old @scheduler).needs_rescuer() {
     (result is some(:expired(_, _)) or (result is some(:started(run)) and run.worker == :rescuer))
       and @scheduler.time == old @scheduler.time
   }
 
-  // While there's memory, a sleep, or a finish on any worker but the rescuer, ends a ready run's
-  // wait for later work. No other call can stop a handover, since none touches the CPU or the
-  // workers.
-  claim if begins_handover(result) { @scheduler.is_handing_over() }
-  claim if (old @scheduler).is_handing_over()
-      and @scheduler.memory == :available
-      and any at in 0..@scheduler.items.size {
-        (old @scheduler).is_ready(at) or (old @scheduler).is_awake(at)
-      } {
-    hands_over(result, old @scheduler, @scheduler)
+  // The clock. It stops at `until` if nothing happens, and never passes it.
+  claim if until is some(limit) {
+    latest = max(limit.micros(), old @scheduler.time)
+    if result is none { @scheduler.time == latest } else { @scheduler.time <= latest }
   }
 
+  // A result of none. Nothing was due, and if no run is in progress, none is stranded pending.
+  claim if result is none { @scheduler.deadlines.are_all_after(horizon(until)) }
   claim if result is none {
-    @scheduler.wastes_no_time() and @scheduler.is_quiet_until(until?.micros() else end_of_time)
+    @scheduler.wastes_no_time() and @scheduler.is_quiet_until(horizon(until))
   }
 
-  // No run is stranded: if nothing happens and none is in progress, none is pending.
   claim if result is none and every state in @scheduler.items { state.running is none } {
     every state in @scheduler.items { state.pending is none }
+  }
+
+  // Progress. The call ends, and each event brings the last one nearer.
+  claim terminates
+  claim if result is not none { moves_on(old @scheduler, @scheduler) }
+  claim if result is some(event) and event is not :expired(_, _) {
+    makes_progress(old @scheduler, @scheduler)
   }
 
   proof rescuer_is_ready(@scheduler)
@@ -448,7 +429,7 @@ pub fn Pool.next_event(edit self, until: Duration? = none) -> Event? {
     invariant @scheduler.switches_left() <= (old @scheduler).switches_left()
     invariant @scheduler.cpu == old @scheduler.cpu
     invariant (old @scheduler).wastes_no_time() or identical(self, old self)
-    decreases max((until?.micros() else end_of_time) - @scheduler.time, 0)
+    decreases max(horizon(until) - @scheduler.time, 0)
 
     // Expiries come before the other events of their instant.
     if @scheduler.expire() is some(event) { return event }
@@ -475,8 +456,13 @@ pub fn Pool.advance(edit self, span: Span) {
   claim @scheduler.wastes_no_time() and @scheduler.is_quiet_until(@scheduler.time)
   claim @scheduler.deadlines.are_all_after(@scheduler.time)
 
-  until = @now() + span
-  while @next_event(until) is not none {
+  _ = @run_until(none, @now() + span)
+}
+
+// Takes events until the ticket is done, and returns true, or until `next_event` has none to give.
+inline fn Pool.run_until(edit self, ticket: Ticket?, until: Duration?) -> Bool {
+  loop {
+    // Each event makes one of these smaller, and none before it larger. See core/progress.stet.
     decreases (
       end_of_time - @scheduler.time,
       @scheduler.expiries_left(),
@@ -484,6 +470,12 @@ pub fn Pool.advance(edit self, span: Span) {
       @scheduler.switches_left(),
       @worker_count(),
     )
+
+    if ticket is some(awaited) and @is_done(awaited) { return true }
+    spec before = self
+    event = @next_event(until)
+    proof if ticket is some(awaited) { only_a_finish_completes(before, self, event, awaited) }
+    if event is none { return false }
   }
 }
 

@@ -261,14 +261,14 @@ fn Scheduler.pass_time(edit self, until: Duration?) -> Bool {
       and (old self).is_quiet_until(old @time)
       and not (old self).has_retirement_due()
       and @deadlines.are_all_after(old @time) {
-    old @time < @time <= (until?.micros() else end_of_time)
+    old @time < @time <= horizon(until)
   }
 
   claim work_left(@items) == work_left(old @items)
   claim identical(self, Scheduler { ..old self, time: @time, items: @items })
-  claim if not result {
-    @wastes_no_time() and @is_quiet_until(until?.micros() else end_of_time)
-  }
+  claim if not result { @wastes_no_time() and @is_quiet_until(horizon(until)) }
+  claim if not result { @deadlines.are_all_after(horizon(until)) }
+  claim if not result { @time == max(until?.micros() else old @time, old @time) }
 
   var due = @workers.next_retirement() else Int.max_value()
   proof first_is_lowest(@running_links, @asleep)

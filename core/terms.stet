@@ -436,6 +436,10 @@ spec fn Scheduler.is_awake(self, index: Int) -> Bool {
   @items.get(index)?.running is not none and not @sleeps_past(index, @time)
 }
 
+spec fn Scheduler.has_ready_or_awake(self) -> Bool {
+  any at in 0..@items.size { @is_ready(at) or @is_awake(at) }
+}
+
 // The CPU is in use, or no run could use it.
 spec fn Scheduler.wastes_no_time(self) -> Bool {
   @cpu is :held(_)
@@ -512,6 +516,9 @@ spec fn Scheduler.passes_over_none_awake(self, event: Event?) -> Bool {
     else => true
   }
 }
+
+// The latest time at which `next_event` looks for an event.
+spec fn horizon(until: Duration?) -> Int { until?.micros() else end_of_time }
 
 // The run that has the CPU, if one does, computes past this time, and each sleeper sleeps past it.
 spec fn Scheduler.is_quiet_until(self, time: Int) -> Bool {
