@@ -80,9 +80,7 @@ type Finish { submission: Submission, time: Int }
 type Cpu = held(Member) | free | blocked | left_by_rescuer
 
 // Where a run's worker comes from. A new one is added in an event of its own, and is then idle.
-type Source = existing(Spare) | new
-
-type Spare = idle | rescuer
+type Source = idle | new | rescuer
 
 // What a driver's calls do. Their claims are on the Pool's methods, in workpools.stet.
 
@@ -405,27 +403,30 @@ fn Scheduler.start_or_grow(edit self) -> Event? {
 
   proof first_is_lowest(@running_links, @awake)
   source = try @worker_source()
-  index = try @first_ready(is_urgent_only: source == :existing(:rescuer))
+  index = try @first_ready(is_urgent_only: source == :rescuer)
   if @awake.first() is some(rival) and @running_links.key(rival) < @pending_links.key(index) {
     return none
   }
 
-  match source {
-    :existing(spare) => :started(@start(index, spare))
-    :new => :worker_added(@workers.add(@time))
+  worker = match source {
+    :idle => @workers.take_idle()
+    :rescuer => @workers.take_rescuer()
+    :new => return :worker_added(@workers.add(@time))
   }
+
+  :started(@start(index, worker))
 }
 
 // Where the worker would come from if a run started now, or none if no run may start.
 fn Scheduler.worker_source(self) -> Source? {
   if @cpu is :held(_) { return none }
-  if @workers.idle_count() > 0 { return :existing(:idle) }
+  if @workers.idle_count() > 0 { return :idle }
 
   // The CPU is also let go when the rescuer finishes, but that's no reason to grow. So even if
   // memory is back, the rescuer may have to stay on, or urgent work would wait for later work.
   if @memory == :available and (@cpu == :blocked or @awake.is_empty()) { return :new }
   may_rescue = @memory == :exhausted or @cpu == :left_by_rescuer
-  if may_rescue and @workers.is_rescuer_free { :existing(:rescuer) } else { none }
+  if may_rescue and @workers.is_rescuer_free { :rescuer } else { none }
 }
 
 // Returns the item with the earliest run that's ready to start.
@@ -477,16 +478,14 @@ fn Scheduler.first_ready_in(edit self, lane: Lane) -> Member? {
   }
 }
 
-fn Scheduler.start(edit self, index: Member, spare: Spare) -> Run {
-  proved require @is_sound() and @is_ready(index) and @cpu is not :held(_)
-  claim @is_sound() and accounts_for(:started(result), old @items, @items)
+// Starts a ready run on a worker that has just been taken for it. The scheduler isn't sound while
+// that worker has no run, so it's the caller that claims that it is again afterward.
+fn Scheduler.start(edit self, index: Member, worker: Worker) -> Run {
+  proved require pending_in_line(@items, @queues, @lanes, @pending_links)
+  proved require parked_are_running(@items) and @is_ready(index) and @cpu is not :held(_)
+  claim accounts_for(:started(result), old @items, @items)
   claim work_left(@items) < work_left(old @items)
-  claim result.item.index == index and (result.worker == :rescuer) == (spare == :rescuer)
-
-  worker = match spare {
-    :idle => @workers.take_idle()
-    :rescuer => @workers.take_rescuer()
-  }
+  claim result.item.index == index and result.worker == worker
 
   pending = @items[index].pending.take() else panic("only a pending item is in line")
   @pending_links.leave(edit @lanes[@lane_of(pending.submission)], index)
