@@ -22,5 +22,4 @@
 - Workers are numbered from 1, and a number is never used again. The rescuer has none, and isn't in `worker_count`.
 - A sleep of no length still blocks, and a run needs the CPU to finish after its last sleep.
 - Equal deadlines expire one event at a time. Between those events, the rest are still armed and can be moved or dropped, and a submission or a flush comes before them.
-- The clock counts microseconds, and ends at the longest Duration, about 36,000 years. What's due after that never happens, and `wait` fails with `OutOfTime`.
 - Queues last as long as their pool.
