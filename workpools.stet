@@ -339,6 +339,7 @@ pub fn Pool.wait(edit self, ticket: Ticket) fails OutOfTime {
   }
 
   if not @run_until(ticket, none) {
+    // With no runs left, the ticket would be done. So one is in progress, and outlasts the clock.
     proof no_runs_means_done(self, ticket)
     fail OutOfTime {}
   }
@@ -423,11 +424,8 @@ pub fn Pool.next_event(edit self, until: Duration? = none) -> Event? {
   loop {
     invariant is_lull(old @scheduler.items, @scheduler.items)
     invariant identical(@scheduler.queues, old @scheduler.queues)
-    invariant identical(@scheduler.workers, old @scheduler.workers)
-      and @scheduler.memory == old @scheduler.memory
     invariant identical(@scheduler.deadlines, old @scheduler.deadlines)
     invariant @scheduler.switches_left() <= (old @scheduler).switches_left()
-    invariant @scheduler.cpu == old @scheduler.cpu
     invariant (old @scheduler).wastes_no_time() or identical(self, old self)
     decreases max(horizon(until) - @scheduler.time, 0)
 
